@@ -3,7 +3,7 @@
 
 import json { Json }
 import keys
-import sql { Everyone, Row, Writable }
+import sql { Everyone, Row, Rows, Writable }
 import server/auth
 import server/http
 import server/tables
@@ -15,6 +15,9 @@ import server/verbs
 pub type Role = parent | provider | caseworker | admin
 pub Role is Json
 pub Role is Row
+
+// An admin may do all that a caseworker may.
+pub type Caseworker = http.Staff<Text>
 
 pub type Admin = verbs.HasRole<Text, 3>
 expect Int(Role.admin) == 3
@@ -50,3 +53,4 @@ Accounts is tables.Shared {
 }
 
 pub fn accounts_to_manage(_: Admin) -> Writable<Accounts, Everyone> { Accounts.rows() }
+pub fn accounts(_: Caseworker) -> Rows<Accounts> { Accounts.rows().read_only() }
