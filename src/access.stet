@@ -54,3 +54,11 @@ Accounts is tables.Shared {
 
 pub fn accounts_to_manage(_: Admin) -> Writable<Accounts, Everyone> { Accounts.rows() }
 pub fn accounts(_: Caseworker) -> Rows<Accounts> { Accounts.rows().read_only() }
+
+// ## The office's rules
+
+pub type OfficeRules {}
+OfficeRules is tables.Shared { name = "office_rules" }
+
+pub fn rules_to_manage(_: Admin) -> Writable<OfficeRules, Everyone> { OfficeRules.rows() }
+pub fn rules() -> Rows<OfficeRules> { OfficeRules.rows().read_only() }

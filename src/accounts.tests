@@ -1,8 +1,8 @@
-import keys
+import keys { KeyChecks }
 import server/scenarios { anonymous }
 import ./scenes { add_person, admin, with_server }
 
-with scenarios, Keys, keys.KeyChecks = scenes.test_keys()
+with scenarios, Keys, KeyChecks = scenes.test_keys()
 
 test "a provider has a kind, and nobody else does" {
   with_server(() => {

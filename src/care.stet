@@ -1,9 +1,18 @@
 // The plain values that the routes and the rules share.
 import json { Json }
 import sql { Row }
+import time
 
 pub type Name = Text where 1 <= it.char_count() <= 100
 
 pub type ProviderKind = center | home
 pub ProviderKind is Json
 pub ProviderKind is Row
+
+pub type Usd = Decimal(2)
+
+// A rate or a contribution.
+pub type Amount = Usd where 0 <= it <= 1_000_000
+
+// Postgres has no year 0.
+pub type Month = time.YearMonth where it.year >= 1

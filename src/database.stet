@@ -23,5 +23,9 @@ pub Migrations is db.Schema {
         insert into account (name, role) values ('admin', 'admin')
         """,
     ),
+    db.step(
+      "create_office_rules",
+      "create table office_rules (from_month date primary key, rules jsonb not null)",
+    ),
   ]
 }

@@ -32,3 +32,10 @@ pub fn add_person(name: Str, role: Role, kind: ProviderKind? = none) -> Person {
   id = admin().post("/accounts", body).int_at("id")
   Person { id, client: with_token(name, admin().post("/accounts/{id}/token", "").text_at("token")) }
 }
+
+pub const usual_rules: Str = `
+  {"full_day_minutes": 300,
+   "center": {"part_day": 30, "full_day": 50},
+   "home": {"part_day": 20, "full_day": 35},
+   "division": "proportional"}
+  `
