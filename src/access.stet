@@ -16,8 +16,30 @@ pub type Role = parent | provider | caseworker | admin
 pub Role is Json
 pub Role is Row
 
-// An admin may do all that a caseworker may.
-pub type Caseworker = http.Staff<Text>
+// A caseworker or an admin, who may reach every family's records.
+pub check Office {}
+
+pub Office is verbs.Caller<Text> {
+  checks = ["caseworker"]
+  fn admit(take _by: http.Staff<Text>, _given: (), edit _tx: verbs.NoDatabase) -> Office {
+    Office {}
+  }
+}
+
+// Anyone who is signed in. Their role decides which rows they see.
+pub check Viewer { id: Int, role: Role }
+
+pub Viewer is verbs.Caller<Text> {
+  checks = []
+
+  fn admit(take by: http.SignedIn<Text>, _given: (), edit _tx: verbs.NoDatabase) -> Viewer {
+    Viewer { id: account_id(by), role: Role.all[by.role] }
+  }
+}
+
+fn account_id(by: http.SignedIn<Text>) -> Int {
+  by.id.to_int() else panic("sign_in gives an account's number as its id")
+}
 
 pub type Admin = verbs.HasRole<Text, 3>
 expect Int(Role.admin) == 3
@@ -53,7 +75,7 @@ Accounts is tables.Shared {
 }
 
 pub fn accounts_to_manage(_: Admin) -> Writable<Accounts, Everyone> { Accounts.rows() }
-pub fn accounts(_: Caseworker) -> Rows<Accounts> { Accounts.rows().read_only() }
+pub fn Office.accounts(self) -> Rows<Accounts> { Accounts.rows().read_only() }
 
 // ## The office's rules
 
@@ -62,3 +84,42 @@ OfficeRules is tables.Shared { name = "office_rules" }
 
 pub fn rules_to_manage(_: Admin) -> Writable<OfficeRules, Everyone> { OfficeRules.rows() }
 pub fn rules() -> Rows<OfficeRules> { OfficeRules.rows().read_only() }
+
+// ## Families
+
+pub type Families {}
+
+Families is tables.Shared {
+  name = "family"
+  fixed = ["contribution"]
+}
+
+pub type Guardians {}
+Guardians is tables.Shared { name = "guardian" }
+
+pub type Children {}
+
+Children is tables.Shared {
+  name = "child"
+  fixed = ["family_id"]
+}
+
+pub fn Office.families(self) -> Writable<Families, Everyone> { Families.rows() }
+pub fn Office.guardians(self) -> Writable<Guardians, Everyone> { Guardians.rows() }
+pub fn Office.children(self) -> Writable<Children, Everyone> { Children.rows() }
+
+fn children_of_parent(id: Int) -> Rows<Children> {
+  Children.rows()
+    .where(
+      "family_id in (select guardian.family_id from {Guardians.rows()} where guardian.parent_id = {id})"
+    )
+    .read_only()
+}
+
+pub fn Viewer.children(self) -> Rows<Children> {
+  match @role {
+    :parent => children_of_parent(@id)
+    :provider => Children.rows().where("false").read_only()
+    :caseworker | :admin => Children.rows().read_only()
+  }
+}

@@ -8,7 +8,7 @@ import server/http { Created }
 import server/owned
 import server/row
 import server/verbs { Verbs }
-import ./access { Admin, Caseworker, Role }
+import ./access { Admin, Office, Role }
 import ./care { Name, ProviderKind }
 
 pub fn add_routes(edit router: http.Router<Text>) {
@@ -21,7 +21,9 @@ pub fn add_routes(edit router: http.Router<Text>) {
 }
 
 data NewAccount is Json, Row { name: Name, role: Role, provider_kind: ProviderKind? = none }
-data Added is Json, Row { id: Int }
+
+// The reply to a request that adds a row.
+pub data Added is Json, Row { id: Int }
 
 fn add_account(admin: Admin, edit tx: Tx, new: NewAccount) -> Created<Added> {
   error.check(
@@ -37,8 +39,8 @@ fn add_account(admin: Admin, edit tx: Tx, new: NewAccount) -> Created<Added> {
 
 data Account is Json, Row { id: Int, name: Text, role: Role, provider_kind: ProviderKind? }
 
-fn list_accounts(caseworker: Caseworker, paging: owned.Wanted<200>) -> Page<Account> {
-  db.page<Account>(access.accounts(caseworker), "id", paging.page())
+fn list_accounts(office: Office, paging: owned.Wanted<200>) -> Page<Account> {
+  db.page<Account>(office.accounts(), "id", paging.page())
 }
 
 // The account's last token stops working.
@@ -52,4 +54,10 @@ fn replace_token(admin: Admin, edit tx: Tx, id: Int) -> http.Response {
 fn revoke_token(admin: Admin, edit tx: Tx, id: Int) {
   accounts = access.accounts_to_manage(admin)
   tx.must_change("update {accounts} set token_hash = null where id = {id}")
+}
+
+// Returns false too if an id is listed twice.
+pub fn all_have_role(office: Office, edit tx: Tx, ids: [Int], role: Role) -> Bool {
+  found = tx.all<Int>("select id from {office.accounts()} where id = any({ids}) and role = {role}")
+  found.size == ids.size
 }

@@ -27,5 +27,24 @@ pub Migrations is db.Schema {
       "create_office_rules",
       "create table office_rules (from_month date primary key, rules jsonb not null)",
     ),
+    db.step(
+      "create_family",
+      """
+        create table family (
+          id bigserial primary key,
+          name text not null,
+          contribution numeric(16, 2) not null check (contribution >= 0));
+        create table guardian (
+          family_id bigint not null references family,
+          parent_id bigint not null references account,
+          primary key (family_id, parent_id));
+        create index guardian_by_parent on guardian (parent_id);
+        create table child (
+          id bigserial primary key,
+          family_id bigint not null references family,
+          name text not null);
+        create index child_by_family on child (family_id)
+        """,
+    ),
   ]
 }

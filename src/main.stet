@@ -11,11 +11,13 @@ import server/http
 import ./access { Role }
 import ./accounts
 import ./database
+import ./families
 import ./office
 
 fn add_routes(edit router: http.Router<Text>) {
   accounts.add_routes(edit router)
   office.add_routes(edit router)
+  families.add_routes(edit router)
   router.health("/healthz", () => true)
 }
 

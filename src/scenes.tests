@@ -6,7 +6,7 @@ import server/db { Schema }
 import server/scenarios { TestClient, as_user }
 import server/test_db
 import ./access { Role }
-import ./care { ProviderKind }
+import ./care { ProviderKind, Usd }
 import ./database
 import ./main
 
@@ -39,3 +39,19 @@ pub const usual_rules: Str = `
    "home": {"part_day": 20, "full_day": 35},
    "division": "proportional"}
   `
+
+pub data Household { id: Int, parent: Person, child_id: Int }
+
+pub fn add_household(name: Str, contribution: Usd = 0) -> Household {
+  parent = add_person(name, :parent)
+  body =
+    json.object().put("name", name).put("parent_ids", [parent.id]).put("contribution", contribution)
+  id = admin().post("/families", body.finish()).int_at("id")
+  Household { id, parent, child_id: enroll_child(id, "{name}'s child") }
+}
+
+pub fn enroll_child(family_id: Int, name: Str) -> Int {
+  admin()
+    .post("/families/{family_id}/children", json.object().put("name", name).finish())
+    .int_at("id")
+}

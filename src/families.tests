@@ -1,0 +1,35 @@
+import keys { KeyChecks }
+import server/scenarios
+import ./scenes { add_household, add_person, admin, with_server }
+
+with scenarios, Keys, KeyChecks = scenes.test_keys()
+
+test "a parent sees their own children, for as long as they're in the family" {
+  with_server(() => {
+    (lees, kims) = (add_household("lee"), add_household("kim"))
+    expect admin().get("/children").int_at("items.size") == 2
+    expect lees.parent.client.get("/children").json_at("items")
+      == `[{"id":1,"family_id":1,"name":"lee's child"}]`
+
+    moved = admin().put("/families/{lees.id}/parents", "\{\"parent_ids\":[{kims.parent.id}]}")
+    expect moved.status() == 204
+    expect admin().get("/families").json_at("items.0.parent_ids") == "[{kims.parent.id}]"
+    expect lees.parent.client.get("/children").int_at("items.size") == 0
+    expect kims.parent.client.get("/children").int_at("items.size") == 2
+  })
+}
+
+test "only a parent's account can be made a parent, and only by staff" {
+  with_server(() => {
+    (lees, acorn) = (add_household("lee"), add_person("acorn", :provider, :center))
+    for ids in ["{acorn.id}", "99", "", "{lees.parent.id},{lees.parent.id}"] {
+      expect admin().put("/families/{lees.id}/parents", "\{\"parent_ids\":[{ids}]}").status() == 400
+    }
+
+    for client in [lees.parent.client, acorn.client] {
+      expect client.post("/families/{lees.id}/children", `{"name":"x"}`).status() == 403
+    }
+
+    expect admin().post("/families/99/children", `{"name":"x"}`).status() == 404
+  })
+}
