@@ -119,7 +119,56 @@ fn children_of_parent(id: Int) -> Rows<Children> {
 pub fn Viewer.children(self) -> Rows<Children> {
   match @role {
     :parent => children_of_parent(@id)
-    :provider => Children.rows().where("false").read_only()
+    :provider => Children.rows()
+      .where("id in (select award.child_id from {awards_of_provider(@id)})")
+      .read_only()
     :caseworker | :admin => Children.rows().read_only()
+  }
+}
+
+// ## Awards
+
+pub type Awards {}
+
+Awards is tables.Shared {
+  name = "award"
+  fixed = ["child_id"]
+}
+
+pub type Approvals {}
+Approvals is tables.Shared { name = "approval" }
+
+pub fn Office.awards(self) -> Writable<Awards, Everyone> { Awards.rows() }
+pub fn Office.approvals(self) -> Writable<Approvals, Everyone> { Approvals.rows() }
+
+fn awards_of_parent(id: Int) -> Rows<Awards> {
+  Awards.rows().where("child_id in (select child.id from {children_of_parent(id)})").read_only()
+}
+
+fn approvals_of_provider(id: Int) -> Rows<Approvals> {
+  Approvals.rows().where("provider_id = {id}").read_only()
+}
+
+fn awards_of_provider(id: Int) -> Rows<Awards> {
+  Awards.rows()
+    .where("id in (select approval.award_id from {approvals_of_provider(id)})")
+    .read_only()
+}
+
+pub fn Viewer.awards(self) -> Rows<Awards> {
+  match @role {
+    :parent => awards_of_parent(@id)
+    :provider => awards_of_provider(@id)
+    :caseworker | :admin => Awards.rows().read_only()
+  }
+}
+
+pub fn Viewer.approvals(self) -> Rows<Approvals> {
+  match @role {
+    :parent => Approvals.rows()
+      .where("award_id in (select award.id from {awards_of_parent(@id)})")
+      .read_only()
+    :provider => approvals_of_provider(@id)
+    :caseworker | :admin => Approvals.rows().read_only()
   }
 }

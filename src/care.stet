@@ -15,4 +15,5 @@ pub type Usd = Decimal(2)
 pub type Amount = Usd where 0 <= it <= 1_000_000
 
 // Postgres has no year 0.
+pub type Day = time.Date where it.year >= 1
 pub type Month = time.YearMonth where it.year >= 1

@@ -46,5 +46,27 @@ pub Migrations is db.Schema {
         create index child_by_family on child (family_id)
         """,
     ),
+    // Comparing the child's id as a range of one lets the constraint work without an extension.
+    db.step(
+      "create_award",
+      """
+        create table award (
+          id bigserial primary key,
+          child_id bigint not null references child,
+          first_day date not null,
+          last_day date not null check (first_day <= last_day),
+          weekly_hours numeric(5, 2) not null,
+          paid_absences integer not null,
+          constraint one_award_a_day exclude using gist (
+            int8range(child_id, child_id, '[]') with &&,
+            daterange(first_day, last_day, '[]') with &&));
+        create index award_by_child on award (child_id, first_day);
+        create table approval (
+          award_id bigint not null references award on delete cascade,
+          provider_id bigint not null references account,
+          primary key (award_id, provider_id));
+        create index approval_by_provider on approval (provider_id)
+        """,
+    ),
   ]
 }

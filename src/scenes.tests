@@ -1,9 +1,9 @@
 // Helpers for the tests that run the real server beside an empty database, on a simulated network
 // and clock. The clock starts on Monday 2027-03-01, just after 09:00 UTC.
-import json
+import json { Json }
 import keys { FakeKeys }
 import server/db { Schema }
-import server/scenarios { TestClient, as_user }
+import server/scenarios { Reply, TestClient, as_user }
 import server/test_db
 import ./access { Role }
 import ./care { ProviderKind, Usd }
@@ -55,3 +55,19 @@ pub fn enroll_child(family_id: Int, name: Str) -> Int {
     .post("/families/{family_id}/children", json.object().put("name", name).finish())
     .int_at("id")
 }
+
+pub type Hours = Decimal(2)
+
+pub data AwardBody is Json {
+  provider_ids: List<Int>,
+  first_day: Text = "2026-01-01",
+  last_day: Text = "2027-12-31",
+  weekly_hours: Hours = 40,
+  paid_absences: Int = 2,
+}
+
+pub fn AwardBody.add_for(self, child_id: Int) -> Reply {
+  admin().post("/children/{child_id}/awards", json.encode(self))
+}
+
+pub fn AwardBody.replace(self, id: Int) -> Reply { admin().put("/awards/{id}", json.encode(self)) }
