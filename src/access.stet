@@ -1,6 +1,7 @@
 // Who is calling, and which rows they may reach. A statement takes each table from one of these
 // functions, so a handler can't forget whose rows it's allowed.
 
+import error
 import json { Json }
 import keys
 import sql { Everyone, Row, Rows, Writable }
@@ -23,6 +24,17 @@ pub Office is verbs.Caller<Text> {
   checks = ["caseworker"]
   fn admit(take _by: http.Staff<Text>, _given: (), edit _tx: verbs.NoDatabase) -> Office {
     Office {}
+  }
+}
+
+pub check Provider { pub id: Int }
+
+pub Provider is verbs.Caller<Text> {
+  checks = ["provider"]
+
+  fn admit(take by: http.SignedIn<Text>, _given: (), edit _tx: verbs.NoDatabase) -> Provider {
+    if by.role != Int(Role.provider) { fail error.forbidden("only a provider may do that") }
+    Provider { id: account_id(by) }
   }
 }
 
@@ -155,6 +167,8 @@ fn awards_of_provider(id: Int) -> Rows<Awards> {
     .read_only()
 }
 
+pub fn Provider.awards(self) -> Rows<Awards> { awards_of_provider(@id) }
+
 pub fn Viewer.awards(self) -> Rows<Awards> {
   match @role {
     :parent => awards_of_parent(@id)
@@ -171,4 +185,18 @@ pub fn Viewer.approvals(self) -> Rows<Approvals> {
     :provider => approvals_of_provider(@id)
     :caseworker | :admin => Approvals.rows().read_only()
   }
+}
+
+// ## Attendance
+
+// A line's content never changes, so what's paid is what the parent saw.
+pub type Lines {}
+
+Lines is tables.Shared {
+  name = "line"
+  fixed = ["child_id", "provider_id", "date", "start_minute", "end_minute", "kind"]
+}
+
+pub fn Provider.lines(self) -> Writable<Lines, Everyone> {
+  Lines.rows().restrict_to("provider_id = {@id}")
 }

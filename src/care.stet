@@ -17,3 +17,7 @@ pub type Amount = Usd where 0 <= it <= 1_000_000
 // Postgres has no year 0.
 pub type Day = time.Date where it.year >= 1
 pub type Month = time.YearMonth where it.year >= 1
+
+pub type LineKind = attended | absent
+pub LineKind is Json
+pub LineKind is Row

@@ -68,5 +68,24 @@ pub Migrations is db.Schema {
         create index approval_by_provider on approval (provider_id)
         """,
     ),
+    db.step(
+      "create_line",
+      """
+        create table line (
+          id bigserial primary key,
+          child_id bigint not null references child,
+          provider_id bigint not null references account,
+          date date not null,
+          start_minute integer not null,
+          end_minute integer not null,
+          kind text not null,
+          status text not null default 'unconfirmed',
+          submitted_at timestamptz not null default now(),
+          check (0 <= start_minute and start_minute < end_minute and end_minute <= 1440));
+        create index line_by_child on line (child_id, date);
+        create index line_by_provider on line (provider_id, date, id);
+        create index line_by_date on line (date, id)
+        """,
+    ),
   ]
 }

@@ -5,21 +5,25 @@ import cores
 import keys
 import settings
 import system
+import tzdata
 import server/config
 import server/db { Db }
 import server/http
 import ./access { Role }
 import ./accounts
 import ./awards
+import ./calendar { OfficeZone }
 import ./database
 import ./families
 import ./office
+import ./sheets
 
 fn add_routes(edit router: http.Router<Text>) {
   accounts.add_routes(edit router)
   office.add_routes(edit router)
   families.add_routes(edit router)
   awards.add_routes(edit router)
+  sheets.add_routes(edit router)
   router.health("/healthz", () => true)
 }
 
@@ -32,6 +36,9 @@ fn main() {
   if not keys.has_min_size(admin_token, 16) {
     fail config.invalid("ADMIN_TOKEN", "it's under 16 bytes, so it could be guessed")
   }
+
+  zone = tzdata.load(Env.get("TIME_ZONE") else "UTC")
+    else fail config.invalid("TIME_ZONE", "it isn't a name such as America/Chicago")
 
   http_config = http.Config { max_body: 65_536, staff_role: Int(Role.caseworker) }
 
@@ -46,7 +53,7 @@ fn main() {
   // Up to four cores serve requests. They share what's created above, and the database's
   // connections. Each has its own copy of anything that's created inside this call.
   cores.each(config.core_count(port), _ => {
-    with Db = opened {
+    with Db = opened, settings.Given = settings.give(OfficeZone { zone }) {
       http.serve(
         host,
         port,

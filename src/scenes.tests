@@ -19,6 +19,10 @@ pub fn test_keys() -> FakeKeys {
 
 pub fn with_server(scene: fn()) { test_db.run(main.main, database.Migrations.steps, scene) }
 
+pub fn with_server_in(zone: Str, scene: fn()) {
+  test_db.run(main.main, database.Migrations.steps, settings: ["TIME_ZONE={zone}"], scene)
+}
+
 fn with_token(name: Str, token: Str) -> TestClient {
   as_user(name).with_header("authorization", "Bearer {token}")
 }
@@ -71,3 +75,35 @@ pub fn AwardBody.add_for(self, child_id: Int) -> Reply {
 }
 
 pub fn AwardBody.replace(self, id: Int) -> Reply { admin().put("/awards/{id}", json.encode(self)) }
+
+// A child whose award is shared by a center and a home provider.
+pub data SharedChild {
+  family_id: Int,
+  child_id: Int,
+  award_id: Int,
+  parent: Person,
+  center: Person,
+  home: Person,
+}
+
+pub fn add_shared_child(name: Str, contribution: Usd = 0, weekly_hours: Hours = 40) -> SharedChild {
+  Household { id, parent, child_id } = add_household(name, contribution)
+  center = add_person("{name}'s center", :provider, :center)
+  home = add_person("{name}'s home", :provider, :home)
+  award = AwardBody { provider_ids: [center.id, home.id], weekly_hours }.add_for(child_id)
+  SharedChild { family_id: id, child_id, award_id: award.int_at("id"), parent, center, home }
+}
+
+data LineBody is Json { date: Text, start: Text, end: Text, kind: Text }
+
+// A line is written as "2027-02-01 08:00-12:00", with " absent" after it if it's an absence.
+pub fn Person.submit(self, child_id: Int, lines: [Str]) -> Reply {
+  bodies = lines.map(line => LineBody {
+    date: line[..10],
+    start: line[11..16],
+    end: line[17..22],
+    kind: line.words().get(2) else "attended",
+  })
+
+  @client.post("/children/{child_id}/sheets", json.object().put("lines", bodies).finish())
+}
