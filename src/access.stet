@@ -38,8 +38,19 @@ pub Provider is verbs.Caller<Text> {
   }
 }
 
+pub check Parent { pub id: Int }
+
+pub Parent is verbs.Caller<Text> {
+  checks = ["parent"]
+
+  fn admit(take by: http.SignedIn<Text>, _given: (), edit _tx: verbs.NoDatabase) -> Parent {
+    if by.role != Int(Role.parent) { fail error.forbidden("only a parent may do that") }
+    Parent { id: account_id(by) }
+  }
+}
+
 // Anyone who is signed in. Their role decides which rows they see.
-pub check Viewer { id: Int, role: Role }
+pub check Viewer { pub id: Int, role: Role }
 
 pub Viewer is verbs.Caller<Text> {
   checks = []
@@ -197,6 +208,29 @@ Lines is tables.Shared {
   fixed = ["child_id", "provider_id", "date", "start_minute", "end_minute", "kind"]
 }
 
-pub fn Provider.lines(self) -> Writable<Lines, Everyone> {
-  Lines.rows().restrict_to("provider_id = {@id}")
+fn lines_of_provider(id: Int) -> Writable<Lines, Everyone> {
+  Lines.rows().restrict_to("provider_id = {id}")
+}
+
+fn lines_of_parent(id: Int) -> Writable<Lines, Everyone> {
+  Lines.rows().where("child_id in (select child.id from {children_of_parent(id)})")
+}
+
+pub fn Provider.lines(self) -> Writable<Lines, Everyone> { lines_of_provider(@id) }
+pub fn Parent.lines(self) -> Writable<Lines, Everyone> { lines_of_parent(@id) }
+
+pub fn Viewer.lines(self) -> Rows<Lines> {
+  match @role {
+    :parent => lines_of_parent(@id).read_only()
+    :provider => lines_of_provider(@id).read_only()
+    :caseworker | :admin => Lines.rows().read_only()
+  }
+}
+
+pub fn Viewer.lines_to_withdraw(self) -> Writable<Lines, Everyone> {
+  match @role {
+    :parent => fail error.forbidden("a parent can dispute a line, but not withdraw it")
+    :provider => lines_of_provider(@id)
+    :caseworker | :admin => Lines.rows()
+  }
 }

@@ -21,3 +21,7 @@ pub type Month = time.YearMonth where it.year >= 1
 pub type LineKind = attended | absent
 pub LineKind is Json
 pub LineKind is Row
+
+pub type Status = unconfirmed | confirmed | disputed | withdrawn
+pub Status is Json
+pub Status is Row

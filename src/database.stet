@@ -87,5 +87,13 @@ pub Migrations is db.Schema {
         create index line_by_date on line (date, id)
         """,
     ),
+    db.step(
+      "add_line_status_by",
+      """
+        alter table line
+          add column status_by bigint references account,
+          add column status_at timestamptz
+        """,
+    ),
   ]
 }

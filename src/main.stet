@@ -15,6 +15,7 @@ import ./awards
 import ./calendar { OfficeZone }
 import ./database
 import ./families
+import ./lines
 import ./office
 import ./sheets
 
@@ -24,6 +25,7 @@ fn add_routes(edit router: http.Router<Text>) {
   families.add_routes(edit router)
   awards.add_routes(edit router)
   sheets.add_routes(edit router)
+  lines.add_routes(edit router)
   router.health("/healthz", () => true)
 }
 

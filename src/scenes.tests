@@ -107,3 +107,11 @@ pub fn Person.submit(self, child_id: Int, lines: [Str]) -> Reply {
 
   @client.post("/children/{child_id}/sheets", json.object().put("lines", bodies).finish())
 }
+
+pub fn Person.confirm(self, line_ids: [Int]) -> Reply {
+  @client.post("/confirmations", json.object().put("line_ids", line_ids).finish())
+}
+
+pub fn Person.dispute(self, line_ids: [Int]) -> Reply {
+  @client.post("/disputes", json.object().put("line_ids", line_ids).finish())
+}

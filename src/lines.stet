@@ -1,0 +1,115 @@
+// Parents confirm or dispute attendance lines, and providers withdraw them.
+import error
+import json { Json }
+import sql { Row }
+import time { Date }
+import server/db { Page, Tx }
+import server/http
+import server/owned
+import server/verbs { Verbs }
+import ./access { Parent, Viewer }
+import ./calendar { ClockTime, Minute }
+import ./care { LineKind, Month, Status }
+
+pub fn add_routes(edit router: http.Router<Text>) {
+  router.read("GET /months/:month/lines", list_lines)
+  router.change("POST /confirmations", confirm)
+  router.change("POST /disputes", dispute)
+  router.change("DELETE /lines/:id", withdraw)
+}
+
+type LineIds = List<Int> where 1 <= it.size <= 1000
+
+// A parent names the lines that they've seen, so that none which came in since is confirmed.
+data Review is Json { line_ids: LineIds }
+
+fn confirm(parent: Parent, edit tx: Tx, review: Review) {
+  set_status(parent, edit tx, review.line_ids, :confirmed)
+}
+
+fn dispute(parent: Parent, edit tx: Tx, review: Review) {
+  set_status(parent, edit tx, review.line_ids, :disputed)
+}
+
+data Standing is Row { id: Int, status: Status }
+
+fn set_status(parent: Parent, edit tx: Tx, ids: [Int], status: Status) {
+  found = tx.all<Standing>("select id, status from {parent.lines()} where id = any({ids})")
+  if found.size != Set.of(ids).size { fail error.not_found() }
+  if found.first_where(line => line.status == :withdrawn) is some(line) {
+    fail error.conflict("line {line.id} has been withdrawn", code: "withdrawn")
+  }
+
+  tx.execute("""
+    update {parent.lines()} set status = {status}, status_by = {parent.id}, status_at = now()
+    where id = any({ids}) and status <> {status}
+    """)
+}
+
+// The line is kept, for the record.
+fn withdraw(viewer: Viewer, edit tx: Tx, id: Int) {
+  lines = viewer.lines_to_withdraw()
+  if error.found(tx.find<Standing>(lines, id)).status == :withdrawn { return }
+  tx.must_change("""
+    update {lines} set status = 'withdrawn', status_by = {viewer.id}, status_at = now()
+    where id = {id}
+    """)
+}
+
+data LineRow is Row {
+  id: Int,
+  child_id: Int,
+  provider_id: Int,
+  date: Date,
+  start_minute: Minute,
+  end_minute: Minute,
+  kind: LineKind,
+  status: Status,
+}
+
+data LineView is Json {
+  id: Int,
+  child_id: Int,
+  provider_id: Int,
+  date: Date,
+  start: ClockTime,
+  end: ClockTime,
+  kind: LineKind,
+  status: Status,
+}
+
+fn LineRow.view(self) -> LineView {
+  LineView {
+    id: @id,
+    child_id: @child_id,
+    provider_id: @provider_id,
+    date: @date,
+    start: ClockTime { minute: @start_minute },
+    end: ClockTime { minute: @end_minute },
+    kind: @kind,
+    status: @status,
+  }
+}
+
+data Filter is http.Query { child_id: Int? = none, provider_id: Int? = none }
+type Paging = owned.Wanted<500>
+
+fn list_lines(viewer: Viewer, month: Month, filter: Filter, paging: Paging) -> Page<LineView> {
+  page_of(lines_in(viewer, month, filter), paging)
+}
+
+fn lines_in(viewer: Viewer, month: Month, filter: Filter) -> sql.Rows<LineRow> {
+  var rows: sql.Rows<LineRow> = """
+    select id, child_id, provider_id, date, start_minute, end_minute, kind, status
+    from {viewer.lines()} where date between {month.first_day()} and {month.last_day()}
+    """
+
+  if filter.child_id is some(id) { rows = rows.where("child_id = {id}") }
+  if filter.provider_id is some(id) { rows = rows.where("provider_id = {id}") }
+  rows
+}
+
+fn page_of(rows: sql.Rows<LineRow>, paging: Paging) -> Page<LineView> {
+  page = db.page<LineRow>(rows, "date, id", paging.page())
+  Page { items: page.items.map(line => line.view()), next: page.next }
+}

@@ -1,0 +1,55 @@
+import keys { KeyChecks }
+import server/scenarios
+import ./scenes { Person, add_shared_child, admin, with_server }
+
+with scenarios, Keys, KeyChecks = scenes.test_keys()
+
+fn statuses(person: Person) -> List<Text> {
+  page = person.client.get("/months/2027-02/lines")
+  List.filled_by(page.int_at("items.size"), i => page.text_at("items.{i}.status"))
+}
+
+test "a parent confirms and disputes only their own child's lines" {
+  with_server(() => {
+    (lee, kim) = (add_shared_child("lee"), add_shared_child("kim"))
+    _ = lee.center.submit(lee.child_id, ["2027-02-01 08:00-12:00", "2027-02-02 08:00-12:00"])
+    _ = kim.center.submit(kim.child_id, ["2027-02-01 08:00-12:00"])
+    expect lee.parent.confirm([1, 3]).status() == 404
+    expect lee.center.confirm([1]).status() == 403
+    expect admin().post("/confirmations", `{"line_ids":[1]}`).status() == 403
+    expect statuses(lee.parent) == ["unconfirmed", "unconfirmed"]
+
+    expect lee.parent.confirm([1, 2]).status() == 204
+    expect lee.parent.dispute([2]).status() == 204
+    expect statuses(lee.center) == ["confirmed", "disputed"]
+    expect statuses(lee.home) == [] and statuses(kim.parent) == ["unconfirmed"]
+  })
+}
+
+test "a withdrawn line can't be confirmed, and makes room for its correction" {
+  with_server(() => {
+    lee = add_shared_child("lee")
+    _ = lee.center.submit(lee.child_id, ["2027-02-01 08:00-13:00"])
+    expect lee.home.client.delete("/lines/1").status() == 404
+    expect lee.parent.client.delete("/lines/1").status() == 403
+    expect lee.center.client.delete("/lines/1").status() == 204
+    expect lee.parent.confirm([1]).text_at("code") == "withdrawn"
+    expect lee.center.submit(lee.child_id, ["2027-02-01 08:00-12:00"]).status() == 201
+    expect statuses(lee.parent) == ["withdrawn", "unconfirmed"]
+    expect admin().delete("/lines/2").status() == 204
+  })
+}
+
+test "a month's lines are listed by date, a page at a time" {
+  with_server(() => {
+    lee = add_shared_child("lee")
+    _ = lee.center.submit(lee.child_id, ["2027-02-28 08:00-12:00", "2027-01-31 08:00-12:00"])
+    _ = lee.home.submit(lee.child_id, ["2027-02-01 13:00-24:00"])
+    first = admin().get("/months/2027-02/lines?limit=1")
+    expect first.text_at("items.0.end") == "24:00"
+    rest = admin().get("/months/2027-02/lines?after={first.text_at("next")}")
+    expect rest.int_at("items.size") == 1 and rest.text_at("items.0.date") == "2027-02-28"
+    expect admin().get("/months/2027-02/lines?provider_id={lee.home.id}").int_at("items.size") == 1
+    expect admin().get("/months/2027-02/lines?child_id=99").int_at("items.size") == 0
+  })
+}
