@@ -234,3 +234,17 @@ pub fn Viewer.lines_to_withdraw(self) -> Writable<Lines, Everyone> {
     :caseworker | :admin => Lines.rows()
   }
 }
+
+pub data Overlap is Row { line_id: Int, other_id: Int }
+
+// The pairs of lines that claim some of the same minutes. It looks across providers, so it gives
+// nothing but ids. A disputed or withdrawn line no longer claims any minutes.
+pub fn overlaps() -> Rows<Overlap> {
+  """
+    select one.id as line_id, other.id as other_id from {Lines.rows()} one
+    join {Lines.rows()} other on other.child_id = one.child_id and other.date = one.date
+    where other.id <> one.id
+      and other.start_minute < one.end_minute and one.start_minute < other.end_minute
+      and one.status in ('unconfirmed', 'confirmed') and other.status in ('unconfirmed', 'confirmed')
+    """
+}

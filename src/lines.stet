@@ -1,4 +1,5 @@
-// Parents confirm or dispute attendance lines, and providers withdraw them.
+// Parents confirm or dispute attendance lines, and providers withdraw them. Everyone can list
+// their own lines, or just those that overlap or are unconfirmed.
 import error
 import json { Json }
 import sql { Row }
@@ -13,6 +14,7 @@ import ./care { LineKind, Month, Status }
 
 pub fn add_routes(edit router: http.Router<Text>) {
   router.read("GET /months/:month/lines", list_lines)
+  router.read("GET /months/:month/flagged-lines", list_flagged)
   router.change("POST /confirmations", confirm)
   router.change("POST /disputes", dispute)
   router.change("DELETE /lines/:id", withdraw)
@@ -65,6 +67,7 @@ data LineRow is Row {
   end_minute: Minute,
   kind: LineKind,
   status: Status,
+  overlapping: List<Int>,
 }
 
 data LineView is Json {
@@ -76,6 +79,7 @@ data LineView is Json {
   end: ClockTime,
   kind: LineKind,
   status: Status,
+  overlaps: List<Int>,  // The other lines that claim some of the same minutes.
 }
 
 fn LineRow.view(self) -> LineView {
@@ -88,6 +92,7 @@ fn LineRow.view(self) -> LineView {
     end: ClockTime { minute: @end_minute },
     kind: @kind,
     status: @status,
+    overlaps: @overlapping,
   }
 }
 
@@ -98,9 +103,19 @@ fn list_lines(viewer: Viewer, month: Month, filter: Filter, paging: Paging) -> P
   page_of(lines_in(viewer, month, filter), paging)
 }
 
+fn list_flagged(viewer: Viewer, month: Month, filter: Filter, paging: Paging) -> Page<LineView> {
+  flagged = lines_in(viewer, month, filter)
+    .where("status in ('unconfirmed', 'disputed') or cardinality(overlapping) > 0")
+
+  page_of(flagged, paging)
+}
+
 fn lines_in(viewer: Viewer, month: Month, filter: Filter) -> sql.Rows<LineRow> {
   var rows: sql.Rows<LineRow> = """
-    select id, child_id, provider_id, date, start_minute, end_minute, kind, status
+    select id, child_id, provider_id, date, start_minute, end_minute, kind, status,
+      array(
+        select other_id from {access.overlaps()} pair where line_id = line.id order by other_id
+      ) as overlapping
     from {viewer.lines()} where date between {month.first_day()} and {month.last_day()}
     """
 

@@ -53,3 +53,28 @@ test "a month's lines are listed by date, a page at a time" {
     expect admin().get("/months/2027-02/lines?child_id=99").int_at("items.size") == 0
   })
 }
+
+fn flagged(client: scenarios.TestClient) -> List<Text> {
+  page = client.get("/months/2027-02/flagged-lines")
+  List.filled_by(page.int_at("items.size"), i => {
+    item = "items.{i}"
+    "{page.int_at("{item}.id")} {page.text_at("{item}.status")} {page.json_at("{item}.overlaps")}"
+  })
+}
+
+test "a line is flagged while it's unconfirmed, or shares a minute with another" {
+  with_server(() => {
+    (lee, kim) = (add_shared_child("lee"), add_shared_child("kim"))
+    _ = lee.center.submit(lee.child_id, ["2027-02-01 08:00-12:00", "2027-02-02 08:00-12:01"])
+    _ = lee.home.submit(lee.child_id, ["2027-02-01 12:00-17:00", "2027-02-02 12:00-17:00 absent"])
+    _ = kim.center.submit(kim.child_id, ["2027-02-01 08:00-17:00"])
+    _ = lee.parent.confirm([1, 2, 3, 4])
+    expect flagged(admin()) == ["5 unconfirmed []", "2 confirmed [4]", "4 confirmed [2]"]
+    expect flagged(lee.home.client) == ["4 confirmed [2]"]
+
+    _ = lee.parent.dispute([2])
+    expect flagged(lee.parent.client) == ["2 disputed []"]
+    _ = lee.center.client.delete("/lines/2")
+    expect flagged(lee.parent.client) == []
+  })
+}
