@@ -34,3 +34,6 @@ pub ClockTime is FromText {
 pub fn has_passed(date: time.Date, minute: Minute, now: LocalTime) -> Bool {
   date < now.date or (date == now.date and minute <= now.time.hour * 60 + now.time.minute)
 }
+
+// Numbers the weeks, which run from Monday to Sunday.
+pub fn week_of(date: time.Date) -> Int { (date.day_number() + 3).floor_div(7) }

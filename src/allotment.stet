@@ -1,0 +1,178 @@
+// Decides which minutes of one child's care are paid. It sees all of the child's providers at once,
+// since they share the award. Money comes later, in settlement.stet.
+import json { Json }
+import sql { Row }
+import time { Date }
+import ./calendar { Minute }
+import ./care { LineKind, Status }
+
+part allotment_claims
+
+pub type WeeklyMinutes = Int where 0 <= it <= 7 * 1440
+
+pub data Award is Row {
+  id: Int,
+  first_day: Date,
+  last_day: Date,
+  weekly_minutes: WeeklyMinutes,
+  paid_absences: Int,
+  provider_ids: List<Int>,
+}
+
+pub data Line is Row {
+  id: Int,
+  provider_id: Int,
+  date: Date,
+  start_minute: Minute,
+  end_minute: Minute,
+  kind: LineKind,
+  status: Status,
+} where start_minute < end_minute
+
+// Minutes of a line that are paid. A line that the weekly hours cut short is paid from its start,
+// and gets a second span if the award is raised.
+pub data Span is Row {
+  line_id: Int,
+  award_id: Int,
+  provider_id: Int,
+  date: Date,
+  start_minute: Minute,
+  end_minute: Minute,
+  kind: LineKind,
+} where start_minute < end_minute
+
+pub fn Span.minutes(self) -> Int { @end_minute - @start_minute }
+
+// Why some or all of a line isn't paid.
+pub type Hold =
+  | unconfirmed
+  | disputed
+  | not_approved
+  | overlapping
+  | no_absences_left
+  | over_weekly_hours
+
+pub Hold is Json
+pub Hold is Row
+
+pub data Held is Json { line_id: Int, reason: Hold }
+
+// Adds a span to `paid` for each line that can be paid, in the order of `lines`, and returns those
+// that aren't paid in full. `paid` has to have all that's been paid in the lines' weeks, and the
+// absences of their year.
+pub fn allot(edit paid: List<Span>, awards: [Award], lines: [Line]) -> List<Held> {
+  claim paid.size >= (old paid).size and paid[..(old paid).size] == old paid
+  claim every i in (old paid).size..paid.size { is_claimed(paid[i], lines) }
+  claim every i in (old paid).size..paid.size { fits_award(paid[..i], paid[i], awards) }
+  claim if no_minute_twice(old paid) { no_minute_twice(paid) }
+  claim keeps_weekly_hours(old paid, paid, awards)
+  claim keeps_absences(old paid, paid, awards)
+
+  var held = List<Held>()
+  for line in lines {
+    invariant paid.size >= (old paid).size
+    invariant every i in (old paid).size..paid.size { fits_award(paid[..i], paid[i], awards) }
+    invariant keeps_weekly_hours(old paid, paid, awards)
+    invariant keeps_absences(old paid, paid, awards)
+
+    match decide(line, paid, awards, lines) {
+      :nothing_owed => {}
+      :hold(reason) => held.push(Held { line_id: line.id, reason })
+      :pay(span) => {
+        paid.push(span)
+        if span.end_minute < line.end_minute {
+          held.push(Held { line_id: line.id, reason: :over_weekly_hours })
+        }
+      }
+    }
+  }
+
+  held
+}
+
+type Decision = pay(Span) | hold(Hold) | nothing_owed
+
+fn decide(line: Line, paid: [Span], awards: [Award], lines: [Line]) -> Decision {
+  claim if result is :pay(span) { is_claimed(span, [line]) and fits_award(paid, span, awards) }
+  claim if result is :pay(span) {
+    every earlier in paid { not share_a_minute(span, earlier) }
+  }
+
+  start =
+    line.start_minute + paid.sum(span => if span.line_id == line.id { span.minutes() } else { 0 })
+  if start >= line.end_minute { return :nothing_owed }
+
+  match line.status {
+    :withdrawn => return :nothing_owed
+    :unconfirmed => return :hold(:unconfirmed)
+    :disputed => return :hold(:disputed)
+    :confirmed => {}
+  }
+
+  award = awards.first_where(each => each.approves(line)) else return :hold(:not_approved)
+  if is_contested(line, lines) or is_taken(line, start, paid) { return :hold(:overlapping) }
+  if line.kind == :absent and not has_absence_for(line.date, award, paid) {
+    return :hold(:no_absences_left)
+  }
+
+  left = award.weekly_minutes - minutes_in_week(paid, calendar.week_of(line.date))
+  if left <= 0 { return :hold(:over_weekly_hours) }
+
+  :pay(Span {
+    line_id: line.id,
+    award_id: award.id,
+    provider_id: line.provider_id,
+    date: line.date,
+    start_minute: start,
+    end_minute: min(line.end_minute, start + left),
+    kind: line.kind,
+  })
+}
+
+fn Award.approves(self, line: Line) -> Bool {
+  @first_day <= line.date <= @last_day and @provider_ids.has(line.provider_id)
+}
+
+// Only a confirmed line counts, or any provider could hold up another's pay by claiming the time.
+fn is_contested(line: Line, lines: [Line]) -> Bool {
+  lines.any(
+    other => other.date == line.date
+      and other.id != line.id
+      and other.status == :confirmed
+      and other.start_minute < line.end_minute
+      and line.start_minute < other.end_minute
+  )
+}
+
+fn is_taken(line: Line, start: Int, paid: [Span]) -> Bool {
+  paid.any(
+    span => span.date == line.date
+      and span.start_minute < line.end_minute
+      and start < span.end_minute
+  )
+}
+
+// A date spends one absence, however many providers the child missed on it.
+fn has_absence_for(date: Date, award: Award, paid: [Span]) -> Bool {
+  claim result
+    == (absent_dates(paid, date.year).has(date)
+      or absences_paid(paid, date.year) < award.paid_absences)
+
+  var spent = Set<Date>()
+  for at, span in paid {
+    invariant spent.size == absences_paid(paid[..at], date.year)
+    invariant every day: Date {
+      spent.has(day) == absent_dates(paid[..at], date.year).has(day)
+    }
+
+    if span.kind == :absent and span.date.year == date.year { spent.add(span.date) }
+  }
+
+  spent.has(date) or spent.size < award.paid_absences
+}
+
+fn minutes_in_week(paid: [Span], week: Int) -> Int {
+  claim result == minutes_paid(paid, week)
+
+  paid.sum(span => if calendar.week_of(span.date) == week { span.minutes() } else { 0 })
+}

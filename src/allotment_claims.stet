@@ -1,0 +1,95 @@
+// The terms that allot's claims use. They share no code with it, so that one slip can't change
+// both.
+part of allotment
+
+// Weeks begin on Monday. Day 4 is Monday 1970-01-05, which begins week 1.
+spec fn week_number(date: Date) -> Int { (date.day_number() - 4).floor_div(7) + 1 }
+
+spec fn share_a_minute(a: Span, b: Span) -> Bool {
+  a.date == b.date and max(a.start_minute, b.start_minute) < min(a.end_minute, b.end_minute)
+}
+
+spec fn no_minute_twice(paid: [Span]) -> Bool {
+  every i in 0..paid.size {
+    every j in 0..i { not share_a_minute(paid[i], paid[j]) }
+  }
+}
+
+spec fn minutes_paid(paid: [Span], week: Int) -> Int {
+  paid.sum(span => if week_number(span.date) == week {
+    span.end_minute - span.start_minute
+  } else {
+    0
+  })
+}
+
+// The year's dates that have a paid absence, each once.
+spec fn absent_dates(paid: [Span], year: Int) -> [Date] {
+  last = paid.last() else return []
+  earlier = absent_dates(paid[..paid.size - 1], year)
+  is_new = last.kind == :absent and last.date.year == year and not earlier.has(last.date)
+  if is_new { earlier + [last.date] } else { earlier }
+}
+
+spec fn absences_paid(paid: [Span], year: Int) -> Int { absent_dates(paid, year).size }
+
+spec fn covers(award: Award, span: Span) -> Bool {
+  award.id == span.award_id
+    and award.first_day <= span.date <= award.last_day
+    and award.provider_ids.has(span.provider_id)
+}
+
+// The span is part of a line that the parent confirmed.
+spec fn is_claimed(span: Span, lines: [Line]) -> Bool {
+  any line in lines {
+    line.status == :confirmed
+      and line.id == span.line_id
+      and line.provider_id == span.provider_id
+      and line.date == span.date
+      and line.kind == span.kind
+      and line.start_minute <= span.start_minute
+      and span.end_minute <= line.end_minute
+  }
+}
+
+// An award approves the span's provider on its date, and had room for it after `earlier`.
+spec fn fits_award(earlier: [Span], span: Span, awards: [Award]) -> Bool {
+  any award in awards {
+    covers(award, span)
+      and minutes_paid(earlier + [span], week_number(span.date)) <= award.weekly_minutes
+      and absences_paid(earlier + [span], span.date.year)
+        <= max(award.paid_absences, absences_paid(earlier, span.date.year))
+  }
+}
+
+spec fn weekly_limits_within(awards: [Award], week: Int, limit: Int) -> Bool {
+  every award in awards {
+    if week_number(award.first_day) <= week <= week_number(award.last_day) {
+      award.weekly_minutes <= limit
+    }
+  }
+}
+
+spec fn allowances_within(awards: [Award], year: Int, limit: Int) -> Bool {
+  every award in awards {
+    if award.first_day.year <= year <= award.last_day.year { award.paid_absences <= limit }
+  }
+}
+
+// No week goes above the largest of the awards that cover any of its days.
+spec fn keeps_weekly_hours(before: [Span], after: [Span], awards: [Award]) -> Bool {
+  every week: Int, limit: Int {
+    if weekly_limits_within(awards, week, limit) and minutes_paid(before, week) <= limit {
+      minutes_paid(after, week) <= limit
+    }
+  }
+}
+
+// Nor does a year.
+spec fn keeps_absences(before: [Span], after: [Span], awards: [Award]) -> Bool {
+  every year: Int, limit: Int {
+    if allowances_within(awards, year, limit) and absences_paid(before, year) <= limit {
+      absences_paid(after, year) <= limit
+    }
+  }
+}
