@@ -98,6 +98,14 @@ fn decide(line: Line, paid: [Span], awards: [Award], lines: [Line]) -> Decision 
     every earlier in paid { not share_a_minute(span, earlier) }
   }
 
+  // Nothing is held back without cause.
+  claim match result {
+    :pay(span) => span.start_minute == paid_until(line, paid)
+      and (span.end_minute == line.end_minute or is_week_full(line, paid + [span], awards))
+    :hold(reason) => is_true_of(reason, line, paid, awards, lines)
+    :nothing_owed => line.status == :withdrawn or paid_until(line, paid) >= line.end_minute
+  }
+
   start =
     line.start_minute + paid.sum(span => if span.line_id == line.id { span.minutes() } else { 0 })
   if start >= line.end_minute { return :nothing_owed }

@@ -113,3 +113,89 @@ test "a line is paid once, and the rest of it if the award is raised" {
   expect outcomes(edit paid, [award_of(40)], [sheet[0], "2 2027-02-01 13:00-15:00"])
     == ["0", "0 overlapping"]
 }
+
+// ## A model
+// It goes a minute at a time, in a small world: nine days around New Year, and a few minutes a day.
+
+type DayIndex = Int where 0 <= it <= 8
+type Few = Int where 0 <= it <= 5
+
+data Entry {
+  provider: Few,
+  day: DayIndex,
+  start: Few,
+  extra: Few,
+  kind: LineKind,
+  is_confirmed: Bool,
+}
+
+type Step = submit(Entry) | confirm_all | raise_hours | pay
+
+data PaidMinute { line_id: Int, day: Int, minute: Int, is_absent: Bool }
+
+// Day 0 is Sunday 2026-12-27, so days 1 and 8 are Mondays, and day 5 is January 1.
+fn model_week(day: Int) -> Int { (day + 6) / 7 }
+
+fn model_pay(edit paid: List<PaidMinute>, entries: [Entry], weekly: Int, allowance: Int) {
+  for id, entry in entries {
+    minutes = List.filled_by(entry.extra + 1, i => entry.start + i)
+    claimants = entries.count(
+      other => other.is_confirmed
+        and other.day == entry.day
+        and minutes.any(minute => other.start <= minute <= other.start + other.extra)
+    )
+
+    if not entry.is_confirmed or entry.provider > 3 or claimants > 1 { continue }
+    for minute in minutes {
+      if paid.any(each => each.day == entry.day and each.minute == minute) { continue }
+      after = paid
+        + [PaidMinute { line_id: id, day: entry.day, minute, is_absent: entry.kind == :absent }]
+      absent = after.filter(each => each.is_absent and (each.day >= 5) == (entry.day >= 5))
+      if after.count(each => model_week(each.day) == model_week(entry.day)) <= weekly
+          and Set.of(absent.map(each => each.day)).size <= allowance {
+        paid = after
+      }
+    }
+  }
+}
+
+test "over several payments, the minutes that are paid are those of a plain model" (
+  steps: List<Step>,
+  first_weekly: Few,
+  allowance: Few,
+) {
+  first_day = date_of("2026-12-27")
+  var award = Award {
+    ..award_of(0, allowance / 2),
+    weekly_minutes: first_weekly * 2,
+    provider_ids: [0, 1, 2, 3],
+  }
+
+  var entries = List<Entry>(), paid = List<Span>(), model = List<PaidMinute>()
+  for step in steps + [:pay] {
+    match step {
+      :submit(entry) => entries.push(entry)
+      :confirm_all => for edit entry in entries { entry.is_confirmed = true }
+      :raise_hours => award.weekly_minutes += 2
+      :pay => {
+        _ = allot(edit paid, [award], List.filled_by(entries.size, id => Line {
+          id,
+          provider_id: entries[id].provider,
+          date: first_day.plus_days(entries[id].day) else panic("that's a date"),
+          start_minute: entries[id].start,
+          end_minute: entries[id].start + entries[id].extra + 1,
+          kind: entries[id].kind,
+          status: if entries[id].is_confirmed { :confirmed } else { :unconfirmed },
+        }))
+
+        model_pay(edit model, entries, award.weekly_minutes, award.paid_absences)
+        expect model == paid.flat_map(span => List.filled_by(span.minutes(), i => PaidMinute {
+          line_id: span.line_id,
+          day: time.days_between(first_day, span.date),
+          minute: span.start_minute + i,
+          is_absent: span.kind == :absent,
+        }))
+      }
+    }
+  }
+}

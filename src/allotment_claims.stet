@@ -93,3 +93,56 @@ spec fn keeps_absences(before: [Span], after: [Span], awards: [Award]) -> Bool {
     }
   }
 }
+
+spec fn paid_until(line: Line, paid: [Span]) -> Int {
+  line.start_minute + paid.sum(span => if span.line_id == line.id {
+    span.end_minute - span.start_minute
+  } else {
+    0
+  })
+}
+
+spec fn is_approved_by(line: Line, award: Award) -> Bool {
+  award.first_day <= line.date <= award.last_day and award.provider_ids.has(line.provider_id)
+}
+
+spec fn is_week_full(line: Line, paid: [Span], awards: [Award]) -> Bool {
+  any award in awards {
+    is_approved_by(line, award)
+      and minutes_paid(paid, week_number(line.date)) >= award.weekly_minutes
+  }
+}
+
+spec fn is_true_of(reason: Hold, line: Line, paid: [Span], awards: [Award], lines: [Line]) -> Bool {
+  match reason {
+    :unconfirmed => line.status == :unconfirmed
+    :disputed => line.status == :disputed
+    :not_approved => every award in awards { not is_approved_by(line, award) }
+    :overlapping => has_rival(line, lines) or is_some_of_rest_paid(line, paid)
+    :no_absences_left => needs_absence_over_allowance(line, paid, awards)
+    :over_weekly_hours => is_week_full(line, paid, awards)
+  }
+}
+
+spec fn has_rival(line: Line, lines: [Line]) -> Bool {
+  any other in lines {
+    other.id != line.id
+      and other.status == :confirmed
+      and other.date == line.date
+      and max(line.start_minute, other.start_minute) < min(line.end_minute, other.end_minute)
+  }
+}
+
+spec fn is_some_of_rest_paid(line: Line, paid: [Span]) -> Bool {
+  any span in paid {
+    span.date == line.date
+      and max(paid_until(line, paid), span.start_minute) < min(line.end_minute, span.end_minute)
+  }
+}
+
+spec fn needs_absence_over_allowance(line: Line, paid: [Span], awards: [Award]) -> Bool {
+  spent = absent_dates(paid, line.date.year)
+  line.kind == :absent and not spent.has(line.date) and any award in awards {
+    is_approved_by(line, award) and spent.size >= award.paid_absences
+  }
+}
