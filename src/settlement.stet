@@ -1,0 +1,115 @@
+// Works out what one family's providers are still owed for one month. A month can be settled again
+// when lines come in late, and each time only what's new is paid.
+import sql { Row }
+import time { Date }
+import ./allotment { Award, Held, Line, Span }
+import ./care { Amount, ProviderKind, Usd }
+import ./contribution
+import ./rules { DayKind, Division, Rules }
+
+pub data Provider is Row { id: Int, kind: ProviderKind }
+
+// `allotment.allot` says what `paid` needs.
+pub data Child { id: Int, awards: List<Award>, lines: List<Line>, paid: List<Span> }
+
+pub data FamilyMonth {
+  rules: Rules,
+  contribution: Amount,
+  deducted: Amount,  // The part of the contribution that the month's earlier payments took.
+  providers: List<Provider>,
+  children: List<Child>,
+} where deducted <= contribution
+
+type Earned = Usd where it >= 0
+
+// One child's date with one provider. `minutes` and `kind` are for the whole date, and `amount`
+// leaves out what earlier payments gave for it.
+pub data PaidDay {
+  child_id: Int,
+  date: Date,
+  minutes: Int,
+  kind: DayKind,
+  amount: Earned,
+  spans: List<Span>,
+}
+
+pub data Payment { provider_id: Int, gross: Earned, contribution: Usd, days: List<PaidDay> }
+pub data Settlement { payments: List<Payment>, held: List<Held> }
+
+// A child's spans, of which those from `first_new` on haven't been paid yet.
+data Allotted { child_id: Int, spans: List<Span>, first_new: Size } where first_new <= spans.size
+
+pub fn settle(month: FamilyMonth) -> Settlement {
+  // All that's left of the contribution is deducted, as far as the earnings go, and no more.
+  claim month.deducted + result.payments.sum(payment => payment.contribution)
+    == min(month.contribution, month.deducted + result.payments.sum(payment => payment.gross))
+  claim every payment in result.payments { 0 <= payment.contribution <= payment.gross }
+
+  var allotted = List<Allotted>(), held = List<Held>()
+  for child in month.children {
+    var spans = copy child.paid
+    held.append(allotment.allot(edit spans, child.awards, child.lines))
+    allotted.push(Allotted { child_id: child.id, spans, first_new: child.paid.size })
+  }
+
+  var payments = List<Payment>()
+  for provider in month.providers {
+    days = allotted.flat_map(child => new_days(child, provider, month.rules))
+    if days.is_empty() { continue }
+    payments.push(Payment {
+      provider_id: provider.id,
+      gross: days.sum(day => day.amount),
+      contribution: 0,
+      days,
+    })
+  }
+
+  payments.sort_by(payment => (-payment.gross.units, payment.provider_id))
+  deduct(edit payments, month.contribution - month.deducted, month.rules.division)
+  Settlement { payments, held }
+}
+
+fn new_days(child: Allotted, provider: Provider, rules: Rules) -> List<PaidDay> {
+  earlier = child.spans[..child.first_new].filter(span => span.provider_id == provider.id)
+  new = child.spans[child.first_new..].filter(span => span.provider_id == provider.id)
+  Set.of(new.map(span => span.date)).map(date => {
+    on_date = new.filter(span => span.date == date)
+    price_day(
+      child.child_id,
+      date,
+      earlier.filter(span => span.date == date),
+      on_date,
+      provider.kind,
+      rules,
+    )
+  })
+}
+
+fn price_day(
+  child_id: Int,
+  date: Date,
+  earlier: [Span],
+  take spans: List<Span>,
+  provider: ProviderKind,
+  rules: Rules,
+) -> PaidDay {
+  // A date that's paid in pieces earns what it would have earned all at once.
+  claim result.minutes == (earlier + old spans).sum(span => span.end_minute - span.start_minute)
+  claim rules.day_price(provider, earlier.sum(span => span.end_minute - span.start_minute))
+      + result.amount
+    == rules.day_price(provider, result.minutes)
+
+  before = earlier.sum(span => span.minutes())
+  minutes = before + spans.sum(span => span.minutes())
+  amount = rules.day_price(provider, minutes) - rules.day_price(provider, before)
+  PaidDay { child_id, date, minutes, kind: rules.classify(minutes), amount, spans }
+}
+
+fn deduct(edit payments: List<Payment>, due: Amount, division: Division) {
+  claim payments.sum(payment => payment.contribution)
+    == min(due, payments.sum(payment => payment.gross))
+  claim every payment in payments { 0 <= payment.contribution <= payment.gross }
+
+  shares = contribution.divide(due.units, payments.map(payment => payment.gross.units), division)
+  for at, edit payment in payments { payment.contribution = Usd.units(shares[at]) }
+}
