@@ -216,6 +216,7 @@ fn lines_of_parent(id: Int) -> Writable<Lines, Everyone> {
   Lines.rows().where("child_id in (select child.id from {children_of_parent(id)})")
 }
 
+pub fn Office.lines(self) -> Writable<Lines, Everyone> { Lines.rows() }
 pub fn Provider.lines(self) -> Writable<Lines, Everyone> { lines_of_provider(@id) }
 pub fn Parent.lines(self) -> Writable<Lines, Everyone> { lines_of_parent(@id) }
 
@@ -248,3 +249,18 @@ pub fn overlaps() -> Rows<Overlap> {
       and one.status in ('unconfirmed', 'confirmed') and other.status in ('unconfirmed', 'confirmed')
     """
 }
+
+// ## Payments
+
+pub type Payments {}
+Payments is tables.Shared { name = "payment" }
+
+pub type PaidDays {}
+PaidDays is tables.Shared { name = "paid_day" }
+
+pub type Spans {}
+Spans is tables.Shared { name = "span" }
+
+pub fn Office.payments(self) -> Writable<Payments, Everyone> { Payments.rows() }
+pub fn Office.paid_days(self) -> Writable<PaidDays, Everyone> { PaidDays.rows() }
+pub fn Office.spans(self) -> Writable<Spans, Everyone> { Spans.rows() }

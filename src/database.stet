@@ -95,5 +95,43 @@ pub Migrations is db.Schema {
           add column status_at timestamptz
         """,
     ),
+    db.step(
+      "create_payment",
+      """
+        create table payment (
+          id bigserial primary key,
+          family_id bigint not null references family,
+          month date not null,
+          provider_id bigint not null references account,
+          gross numeric(16, 2) not null,
+          contribution numeric(16, 2) not null check (contribution between 0 and gross),
+          paid_at timestamptz not null default now());
+        create index payment_by_family on payment (family_id, month);
+        create index payment_by_provider on payment (provider_id, month, id);
+        create index payment_by_month on payment (month, id);
+        create table paid_day (
+          payment_id bigint not null references payment,
+          child_id bigint not null references child,
+          date date not null,
+          minutes integer not null,
+          kind text not null,
+          amount numeric(16, 2) not null check (amount >= 0),
+          primary key (payment_id, child_id, date));
+        create table span (
+          line_id bigint not null references line,
+          payment_id bigint not null references payment,
+          child_id bigint not null references child,
+          award_id bigint not null,
+          provider_id bigint not null,
+          date date not null,
+          start_minute integer not null,
+          end_minute integer not null check (start_minute < end_minute),
+          kind text not null,
+          primary key (line_id, start_minute),
+          foreign key (award_id, provider_id) references approval);
+        create index span_by_child on span (child_id, date);
+        create index span_by_award on span (award_id, provider_id)
+        """,
+    ),
   ]
 }

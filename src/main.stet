@@ -16,16 +16,18 @@ import ./calendar { OfficeZone }
 import ./database
 import ./families
 import ./lines
-import ./office
+import ./office_rules
+import ./payments
 import ./sheets
 
 fn add_routes(edit router: http.Router<Text>) {
   accounts.add_routes(edit router)
-  office.add_routes(edit router)
+  office_rules.add_routes(edit router)
   families.add_routes(edit router)
   awards.add_routes(edit router)
   sheets.add_routes(edit router)
   lines.add_routes(edit router)
+  payments.add_routes(edit router)
   router.health("/healthz", () => true)
 }
 

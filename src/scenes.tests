@@ -115,3 +115,29 @@ pub fn Person.confirm(self, line_ids: [Int]) -> Reply {
 pub fn Person.dispute(self, line_ids: [Int]) -> Reply {
   @client.post("/disputes", json.object().put("line_ids", line_ids).finish())
 }
+
+pub fn with_rules(scene: fn()) {
+  with_server(() => {
+    expect admin().put("/rules/2026-01", usual_rules).status() == 204
+    scene()
+  })
+}
+
+// The provider submits the lines, and the parent confirms them.
+pub fn SharedChild.attend(self, provider: Person, lines: [Str]) {
+  ids = json.decode<List<Int>>(provider.submit(@child_id, lines).json_at("line_ids"))
+  expect @parent.confirm(ids).status() == 204
+}
+
+pub fn SharedChild.pay(self, month: Str) -> Reply {
+  admin().post("/families/{@family_id}/months/{month}/payments", "")
+}
+
+// Each is the provider's kind, the gross amount and the contribution.
+pub fn saved_payments() -> List<Text> {
+  test_db.rows("""
+    select concat_ws(' ', provider_kind, gross, contribution)
+    from payment join account on account.id = provider_id order by payment.id
+    """)
+    .map(row => row[0] else panic("concat_ws is never null"))
+}

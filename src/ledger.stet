@@ -1,0 +1,127 @@
+// Loads a family's month for settlement.stet, and saves the payments that it works out.
+import error
+import sql { Row }
+import time { Date }
+import server/db { Tx }
+import server/row
+import ./access { Office }
+import ./allotment { Award, Line, Span }
+import ./calendar
+import ./care { Amount, Month, Usd }
+import ./office_rules
+import ./rules { DayKind, Rules }
+import ./settlement { Child, FamilyMonth, Payment, Provider }
+
+// Pays what's owed and hasn't been paid, and returns the new payments' ids.
+pub fn pay(office: Office, edit tx: Tx, family_id: Int, month: Month) -> List<Int> {
+  if not calendar.has_passed(month.last_day(), 1440, calendar.now()) {
+    fail error.conflict("that month hasn't ended yet", code: "not_ended")
+  }
+
+  owed = settlement.settle(load(office, edit tx, family_id, month))
+  var ids = List<Int>()
+  for payment in owed.payments { ids.push(save(office, edit tx, family_id, month, payment)) }
+  ids
+}
+
+fn load(office: Office, edit tx: Tx, family_id: Int, month: Month) -> FamilyMonth {
+  contribution = error.found(
+    tx.one<Amount>("select contribution from {office.families()} where id = {family_id}")
+  )
+
+  rules = office_rules.rules_for(edit tx, month)
+    else fail error.conflict("the office has no rules for that month", code: "no_rules")
+
+  deducted = row.required(tx.one<Amount>("""
+    select coalesce(sum(contribution), 0) from {office.payments()}
+    where family_id = {family_id} and month = {month.first_day()}
+    """))
+
+  var children = List<Child>()
+  for id in tx.all<Int>(
+    "select id from {office.children()} where family_id = {family_id} order by id"
+  ) {
+    children.push(load_child(office, edit tx, id, month))
+  }
+
+  provider_ids = children.flat_map(child => child.awards.flat_map(award => award.provider_ids))
+  providers = tx.all<Provider>("""
+    select id, provider_kind as kind from {office.accounts()}
+    where id = any({provider_ids}) and provider_kind is not null
+    """)
+
+  FamilyMonth { rules, contribution, deducted, providers, children }
+}
+
+fn load_child(office: Office, edit tx: Tx, id: Int, month: Month) -> Child {
+  (first, last) = (month.first_day(), month.last_day())
+  awards = tx.all<Award>("""
+    select id, first_day, last_day, (weekly_hours * 60)::int as weekly_minutes, paid_absences,
+      array(select provider_id from {office.approvals()} where award_id = award.id) as provider_ids
+    from {office.awards()} where child_id = {id} and first_day <= {last} and {first} <= last_day
+    """)
+
+  // When the hours or the absences run out, it's the later care that goes unpaid.
+  lines = tx.all<Line>("""
+    select * from {office.lines()}
+    where child_id = {id} and date between {first} and {last} and status <> 'withdrawn'
+    order by date, start_minute, id
+    """)
+
+  // The month's first and last weeks may reach six days beyond it.
+  nearby = tx.all<Span>("""
+    select * from {office.spans()}
+    where child_id = {id} and date between {first}::date - 6 and {last}::date + 6
+    """)
+
+  // For the rest of the year only the dates of absences matter, so one span of each will do.
+  absences = tx.all<Span>("""
+    select distinct on (date) * from {office.spans()}
+    where child_id = {id} and kind = 'absent'
+      and date between make_date({month.year}::int, 1, 1) and make_date({month.year}::int, 12, 31)
+      and date not between {first}::date - 6 and {last}::date + 6
+    """)
+
+  Child { id, awards, lines, paid: nearby + absences }
+}
+
+data DayRow is Row {
+  payment_id: Int,
+  child_id: Int,
+  date: Date,
+  minutes: Int,
+  kind: DayKind,
+  amount: Usd,
+}
+
+data SpanRow is Row { payment_id: Int, child_id: Int, span: Span }
+
+fn save(office: Office, edit tx: Tx, family_id: Int, month: Month, payment: Payment) -> Int {
+  payment_id = row.required(tx.execute_one<Int>("""
+    insert into {office.payments()} (family_id, month, provider_id, gross, contribution)
+    values ({family_id}, {month.first_day()}, {payment.provider_id}, {payment.gross},
+      {payment.contribution})
+    returning id
+    """))
+
+  _ = tx.insert_all(
+    office.paid_days(),
+    payment.days.map(day => DayRow {
+      payment_id,
+      child_id: day.child_id,
+      date: day.date,
+      minutes: day.minutes,
+      kind: day.kind,
+      amount: day.amount,
+    }),
+  )
+
+  _ = tx.insert_all(
+    office.spans(),
+    payment.days.flat_map(day => {
+      day.spans.map(span => SpanRow { payment_id, child_id: day.child_id, span })
+    }),
+  )
+
+  payment_id
+}

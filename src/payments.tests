@@ -1,0 +1,71 @@
+import keys { KeyChecks }
+import tasks
+import server/scenarios
+import ./scenes { add_shared_child, saved_payments, with_rules, with_server }
+
+with scenarios, Keys, KeyChecks = scenes.test_keys()
+
+test "a month is paid once it has ended and has rules, and only by staff" {
+  with_server(() => {
+    lee = add_shared_child("lee")
+    expect lee.pay("2027-02").text_at("code") == "no_rules"
+    expect lee.pay("2027-03").text_at("code") == "not_ended"
+    expect lee.center.client.post("/families/1/months/2027-02/payments", "").status() == 403
+    expect scenes.admin().post("/families/9/months/2027-02/payments", "").status() == 404
+  })
+}
+
+test "a line that's confirmed late is paid, with no second contribution" {
+  with_rules(() => {
+    lee = add_shared_child("lee", contribution: 13)
+    lee.attend(lee.center, ["2027-02-01 08:00-12:00"])
+    lee.attend(lee.home, ["2027-02-01 12:00-17:00"])
+    late = lee.home.submit(lee.child_id, ["2027-02-02 12:00-17:00"]).int_at("line_ids.0")
+    expect lee.pay("2027-02").json_at("payment_ids") == "[1,2]"
+    expect lee.pay("2027-02").json_at("payment_ids") == "[]"
+
+    _ = lee.parent.confirm([late])
+    _ = lee.pay("2027-02")
+    expect saved_payments() == ["home 35.00 7.00", "center 30.00 6.00", "home 35.00 0.00"]
+  })
+}
+
+test "a week that spans two months has one limit, whichever is paid first" {
+  with_rules(() => {
+    lee = add_shared_child("lee", weekly_hours: 7.5)
+    lee.attend(lee.center, ["2026-08-31 08:00-13:00", "2026-10-26 08:00-13:00"])
+    lee.attend(lee.home, ["2026-09-06 08:00-13:00", "2026-11-01 08:00-13:00"])
+    for month in ["2026-09", "2026-08", "2026-10", "2026-11"] { _ = lee.pay(month) }
+    expect saved_payments()
+      == ["home 35.00 0.00", "center 30.00 0.00", "center 50.00 0.00", "home 20.00 0.00"]
+  })
+}
+
+test "the year's two absences are shared across months and providers" {
+  with_rules(() => {
+    lee = add_shared_child("lee")
+    lee.attend(lee.center, ["2026-01-01 08:00-12:00 absent", "2026-12-31 08:00-12:00 absent"])
+    lee.attend(lee.home, ["2026-06-15 12:00-17:00 absent", "2027-01-01 12:00-13:00 absent"])
+    for month in ["2026-01", "2026-12", "2026-06", "2027-01"] { _ = lee.pay(month) }
+    expect saved_payments() == ["center 30.00 0.00", "center 30.00 0.00", "home 20.00 0.00"]
+  })
+}
+
+test "when three caseworkers pay a month at once, it's paid once" {
+  with_rules(() => {
+    lee = add_shared_child("lee", contribution: 10)
+    lee.attend(lee.center, ["2027-02-01 08:00-12:00"])
+    counts = tasks.map_index(3, _ => lee.pay("2027-02").int_at("payment_ids.size"))
+    expect counts.sorted() == [0, 0, 1] and saved_payments() == ["center 30.00 10.00"]
+  })
+}
+
+test "two months that are paid at once still share their week" {
+  with_rules(() => {
+    lee = add_shared_child("lee", weekly_hours: 5)
+    lee.attend(lee.center, ["2026-12-31 08:00-13:00", "2027-01-01 08:00-13:00"])
+    months = ["2026-12", "2027-01"]
+    expect tasks.map_index(2, i => lee.pay(months[i]).status()) == [200, 200]
+    expect saved_payments() == ["center 50.00 0.00"]
+  })
+}
