@@ -127,6 +127,13 @@ Children is tables.Shared {
   fixed = ["family_id"]
 }
 
+pub type ContributionChanges {}
+ContributionChanges is tables.Shared { name = "contribution_change" }
+
+pub fn Office.contribution_changes(self) -> Writable<ContributionChanges, Everyone> {
+  ContributionChanges.rows()
+}
+
 pub fn Office.families(self) -> Writable<Families, Everyone> { Families.rows() }
 pub fn Office.guardians(self) -> Writable<Guardians, Everyone> { Guardians.rows() }
 pub fn Office.children(self) -> Writable<Children, Everyone> { Children.rows() }

@@ -133,5 +133,15 @@ pub Migrations is db.Schema {
         create index span_by_award on span (award_id, provider_id)
         """,
     ),
+    db.step(
+      "create_contribution_change",
+      """
+        create table contribution_change (
+          family_id bigint not null references family,
+          from_month date not null,
+          amount numeric(16, 2) not null check (amount >= 0),
+          primary key (family_id, from_month))
+        """,
+    ),
   ]
 }

@@ -9,12 +9,13 @@ import server/row
 import server/verbs { Verbs }
 import ./access { Office, Viewer }
 import ./accounts { Added }
-import ./care { Amount, Name }
+import ./care { Amount, Month, Name }
 
 pub fn add_routes(edit router: http.Router<Text>) {
   router.change("POST /families", add_family)
   router.read("GET /families", list_families)
   router.change("PUT /families/:id/parents", replace_parents)
+  router.change("PUT /families/:id/contributions/:month", change_contribution)
   router.change("POST /families/:id/children", add_child)
   router.read("GET /children", list_children)
 }
@@ -57,8 +58,40 @@ fn add_parents(office: Office, edit tx: Tx, family_id: Int, parent_ids: [Int]) {
   )
 }
 
-pub fn check_exists(office: Office, edit tx: Tx, id: Int) {
+fn check_exists(office: Office, edit tx: Tx, id: Int) {
   _ = error.found(tx.one<Int>("select id from {office.families()} where id = {id}"))
+}
+
+data NewContribution is Json { amount: Amount }
+
+// It applies from this month until the next change.
+fn change_contribution(office: Office, edit tx: Tx, id: Int, month: Month, new: NewContribution) {
+  check_exists(office, edit tx, id)
+  is_paid = row.required(tx.one<Bool>("""
+    select exists (
+      select 1 from {office.payments()} where family_id = {id} and month >= {month.first_day()})
+    """))
+
+  if is_paid {
+    fail error.conflict("that month or a later one has been paid", code: "already_paid")
+  }
+
+  tx.execute("""
+    insert into {office.contribution_changes()} (family_id, from_month, amount)
+    values ({id}, {month.first_day()}, {new.amount})
+    on conflict (family_id, from_month) do update set amount = excluded.amount
+    """)
+}
+
+// Fails with 404 if there's no such family.
+pub fn contribution_for(office: Office, edit tx: Tx, id: Int, month: Month) -> Amount {
+  error.found(tx.one<Amount>("""
+    select coalesce((
+      select amount from {office.contribution_changes()}
+      where family_id = {id} and from_month <= {month.first_day()} order by from_month desc limit 1
+    ), contribution)
+    from {office.families()} where id = {id}
+    """))
 }
 
 data Family is Json, Row { id: Int, name: Text, parent_ids: List<Int> }

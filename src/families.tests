@@ -33,3 +33,21 @@ test "only a parent's account can be made a parent, and only by staff" {
     expect admin().post("/families/99/children", `{"name":"x"}`).status() == 404
   })
 }
+
+test "a contribution changes from a month on, but never for one that's been paid" {
+  scenes.with_rules(() => {
+    lee = scenes.add_shared_child("lee", contribution: 10)
+    path = "/families/{lee.family_id}/contributions"
+    lee.attend(lee.center, [
+      "2026-12-01 08:00-12:00",
+      "2027-01-04 08:00-12:00",
+      "2027-02-01 08:00-12:00",
+    ])
+    expect admin().put("{path}/2027-01", `{"amount":12.50}`).status() == 204
+    for month in ["2026-12", "2027-01", "2027-02"] { _ = lee.pay(month) }
+    expect scenes.saved_payments()
+      == ["center 30.00 10.00", "center 30.00 12.50", "center 30.00 12.50"]
+    expect admin().put("{path}/2027-02", `{"amount":5}`).text_at("code") == "already_paid"
+    expect admin().put("{path}/2027-03", `{"amount":5}`).status() == 204
+  })
+}

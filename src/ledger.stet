@@ -8,6 +8,7 @@ import ./access { Office }
 import ./allotment { Award, Line, Span }
 import ./calendar
 import ./care { Amount, Month, Usd }
+import ./families
 import ./office_rules
 import ./rules { DayKind, Rules }
 import ./settlement { Child, FamilyMonth, Payment, Provider }
@@ -25,10 +26,7 @@ pub fn pay(office: Office, edit tx: Tx, family_id: Int, month: Month) -> List<In
 }
 
 fn load(office: Office, edit tx: Tx, family_id: Int, month: Month) -> FamilyMonth {
-  contribution = error.found(
-    tx.one<Amount>("select contribution from {office.families()} where id = {family_id}")
-  )
-
+  contribution = families.contribution_for(office, edit tx, family_id, month)
   rules = office_rules.rules_for(edit tx, month)
     else fail error.conflict("the office has no rules for that month", code: "no_rules")
 
