@@ -271,3 +271,4 @@ Spans is tables.Shared { name = "span" }
 pub fn Office.payments(self) -> Writable<Payments, Everyone> { Payments.rows() }
 pub fn Office.paid_days(self) -> Writable<PaidDays, Everyone> { PaidDays.rows() }
 pub fn Office.spans(self) -> Writable<Spans, Everyone> { Spans.rows() }
+pub fn payments_for_admin(_: Admin) -> Rows<Payments> { Payments.rows().read_only() }

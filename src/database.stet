@@ -1,5 +1,6 @@
 // The tables, and the rules that the database itself keeps.
 import server/db
+import server/db_rules
 import server/idempotency_sql
 
 pub type Migrations {}
@@ -142,6 +143,23 @@ pub Migrations is db.Schema {
           amount numeric(16, 2) not null check (amount >= 0),
           primary key (family_id, from_month))
         """,
+    ),
+    db_rules.on_update(
+      "paid_line_is_final",
+      "line",
+      "new.status = old.status or not exists (select 1 from span where span.line_id = new.id)",
+      message: "A line that has been paid can't be disputed or withdrawn.",
+    ),
+    db_rules.on_update(
+      "award_covers_what_is_paid",
+      "award",
+      """
+        not exists (
+          select 1 from span where span.award_id = new.id and (
+            span.date not between new.first_day and new.last_day
+            or new.weekly_hours < old.weekly_hours or new.paid_absences < old.paid_absences))
+        """,
+      message: "An award has to cover what it has paid. To lower it, end it and add another.",
     ),
   ]
 }

@@ -3,6 +3,7 @@ import error
 import json { AsText, Json }
 import server/db { Tx }
 import server/http { SignedIn }
+import server/row
 import server/verbs { Verbs }
 import ./access { Admin }
 import ./care { Month }
@@ -15,6 +16,16 @@ pub fn add_routes(edit router: http.Router<Text>) {
 
 // They apply from this month until the next that has rules of its own.
 fn set_rules(admin: Admin, edit tx: Tx, month: Month, new: Rules) {
+  is_paid = row.required(
+    tx.one<Bool>(
+      "select exists (select 1 from {access.payments_for_admin(admin)} where month >= {month.first_day()})"
+    )
+  )
+
+  if is_paid {
+    fail error.conflict("that month or a later one has been paid", code: "already_paid")
+  }
+
   tx.execute("""
     insert into {access.rules_to_manage(admin)} (from_month, rules)
     values ({month.first_day()}, {AsText(new)})
