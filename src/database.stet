@@ -161,5 +161,73 @@ pub Migrations is db.Schema {
         """,
       message: "An award has to cover what it has paid. To lower it, end it and add another.",
     ),
+
+    // The settlement never breaks the rules from here on. They catch a slip in what it's given, or
+    // in how its answer is saved.
+    db.step(
+      "pay_no_minute_twice",
+      """
+        alter table span add constraint no_minute_twice exclude using gist (
+          int8range(child_id, child_id, '[]') with &&,
+          daterange(date, date, '[]') with &&,
+          int4range(start_minute, end_minute) with &&)
+        """,
+    ),
+    db_rules.on_insert(
+      "span_is_confirmed_and_approved",
+      "span",
+      """
+        exists (
+          select 1 from line where line.id = new.line_id and line.status = 'confirmed'
+            and line.child_id = new.child_id and line.provider_id = new.provider_id
+            and line.date = new.date and line.kind = new.kind
+            and line.start_minute <= new.start_minute and new.end_minute <= line.end_minute)
+        and exists (
+          select 1 from award where award.id = new.award_id and award.child_id = new.child_id
+            and new.date between award.first_day and award.last_day)
+        """,
+    ),
+    db_rules.on_insert(
+      "week_is_within_award",
+      "span",
+      """
+        (select sum(span.end_minute - span.start_minute) <= max(award.weekly_hours) * 60
+          from span join award on award.id = span.award_id
+          where span.child_id = new.child_id
+            and span.date between new.date - extract(isodow from new.date)::int + 1
+              and new.date - extract(isodow from new.date)::int + 7)
+        """,
+    ),
+    db_rules.on_insert(
+      "absences_are_within_award",
+      "span",
+      """
+        new.kind <> 'absent' or (
+          select count(distinct span.date) <= max(award.paid_absences)
+          from span join award on award.id = span.award_id
+          where span.child_id = new.child_id and span.kind = 'absent'
+            and extract(year from span.date) = extract(year from new.date))
+        """,
+    ),
+    db_rules.on_insert(
+      "contribution_is_deducted_once",
+      "payment",
+      """
+        (select sum(payment.contribution) = least(sum(payment.gross), coalesce(
+            (select amount from contribution_change
+              where family_id = new.family_id and from_month <= new.month
+              order by from_month desc limit 1),
+            (select family.contribution from family where family.id = new.family_id)))
+          from payment where payment.family_id = new.family_id and payment.month = new.month)
+        """,
+    ),
+    db_rules.always(
+      "payment_adds_up",
+      "payment",
+      "gross = (select coalesce(sum(amount), 0) from paid_day where payment_id = payment.id)",
+    ),
+    db_rules.on_update("payment_is_final", "payment", "false"),
+    db_rules.on_update("span_is_final", "span", "false"),
+    db_rules.on_delete("span_is_kept", "span", "false"),
   ]
 }

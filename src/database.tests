@@ -1,6 +1,8 @@
 // What the database refuses, whichever route or program tries it.
 import keys { KeyChecks }
+import sql
 import server/scenarios
+import server/test_db
 import ./scenes { AwardBody, SharedChild, add_shared_child, admin, usual_rules, with_rules }
 
 with scenarios, Keys, KeyChecks = scenes.test_keys()
@@ -54,5 +56,56 @@ test "the rules of a paid month can't change" {
     }
 
     expect admin().put("/rules/2027-03", usual_rules).status() == 204
+  })
+}
+
+// Returns the failure's text, which names the rule.
+fn refusal_of(statement: sql.Statement) -> Text {
+  with db.Pool = db.new_pool(), db.Db = test_db.of_scene() {
+    db.transaction(tx => tx.execute(statement)) catch e { return "{e.detail()}" }
+  }
+
+  "saved"
+}
+
+fn refusal_of_paying(line_id: Int) -> Text {
+  refusal_of("""
+    insert into span select id, 1, child_id, 1, provider_id, date, start_minute, end_minute, kind
+    from line where id = {line_id}
+    """)
+}
+
+test "time that mustn't be paid is refused, even by plain SQL" {
+  with_paid_month(lee => {
+    lee.attend(lee.home, [
+      "2027-02-08 08:59-10:00",
+      "2027-02-07 08:00-08:01",
+      "2027-02-15 08:00-09:00 absent",
+      "2027-02-16 08:00-09:00",
+    ])
+
+    _ = lee.home.submit(lee.child_id, ["2027-02-17 08:00-09:00"])
+    expect refusal_of_paying(4).contains("no_minute_twice")
+    expect refusal_of_paying(5).contains("week_is_within_award")
+    expect refusal_of_paying(6).contains("absences_are_within_award")
+    expect refusal_of_paying(7) == "saved"
+    expect refusal_of_paying(8).contains("span_is_confirmed_and_approved")
+  })
+}
+
+test "a second contribution is refused, and so is a change to a payment" {
+  with_paid_month(lee => {
+    expect refusal_of("""
+      with again as (
+        insert into payment (family_id, month, provider_id, gross, contribution)
+        values (1, '2027-02-01', {lee.home.id}, 20, 10) returning id)
+      insert into paid_day select id, 1, '2027-02-02', 60, 'part', 20 from again
+      """)
+      .contains("contribution_is_deducted_once")
+
+    expect refusal_of("update paid_day set amount = 1").contains("payment_adds_up")
+    expect refusal_of("update payment set contribution = 0").contains("payment_is_final")
+    expect refusal_of("update span set end_minute = end_minute - 1").contains("span_is_final")
+    expect refusal_of("delete from span").contains("span_is_kept")
   })
 }
