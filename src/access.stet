@@ -272,3 +272,18 @@ pub fn Office.payments(self) -> Writable<Payments, Everyone> { Payments.rows() }
 pub fn Office.paid_days(self) -> Writable<PaidDays, Everyone> { PaidDays.rows() }
 pub fn Office.spans(self) -> Writable<Spans, Everyone> { Spans.rows() }
 pub fn payments_for_admin(_: Admin) -> Rows<Payments> { Payments.rows().read_only() }
+
+pub fn Viewer.payments(self) -> Rows<Payments> {
+  all = Payments.rows().read_only()
+  match @role {
+    :parent => all.where(
+      "family_id in (select guardian.family_id from {Guardians.rows()} where guardian.parent_id = {@id})"
+    )
+    :provider => all.where("provider_id = {@id}")
+    :caseworker | :admin => all
+  }
+}
+
+pub fn Viewer.paid_days(self) -> Rows<PaidDays> {
+  PaidDays.rows().where("payment_id in (select payment.id from {@payments()})").read_only()
+}

@@ -1,18 +1,70 @@
-// Caseworkers pay a family's month.
+// Caseworkers pay a family's month, and everyone can see the payments that concern them.
+import error
 import json { Json }
-import server/db { Tx }
+import sql { Row }
+import time { Date, YearMonth }
+import server/db { Page, Tx }
 import server/http
+import server/owned
 import server/verbs { Verbs }
-import ./access { Office }
-import ./care { Month }
+import ./access { Office, Viewer }
+import ./care { Month, Usd }
 import ./ledger
+import ./rules { DayKind }
 
 pub fn add_routes(edit router: http.Router<Text>) {
   router.change("POST /families/:id/months/:month/payments", pay_family)
+  router.read("GET /months/:month/payments", list_payments)
+  router.query("GET /payments/:id", show_payment)
 }
 
 data Paid is Json { payment_ids: List<Int> }
 
 fn pay_family(office: Office, edit tx: Tx, id: Int, month: Month) -> Paid {
   Paid { payment_ids: ledger.pay(office, edit tx, id, month) }
+}
+
+// The office pays `net`, and the provider collects `contribution` from the family.
+data Payment is Json, Row {
+  id: Int,
+  family_id: Int,
+  provider_id: Int,
+  month: YearMonth,
+  gross: Usd,
+  contribution: Usd,
+  net: Usd,
+  paid_at: Moment,
+}
+
+fn with_net(payments: sql.Rows<access.Payments>) -> sql.Rows<Payment> {
+  """
+    select id, family_id, provider_id, to_char(month, 'YYYY-MM') as month, gross, contribution,
+      gross - contribution as net, paid_at
+    from {payments}
+    """
+}
+
+data Filter is http.Query { family_id: Int? = none, provider_id: Int? = none }
+
+fn list_payments(
+  viewer: Viewer,
+  month: Month,
+  filter: Filter,
+  paging: owned.Wanted<500>,
+) -> Page<Payment> {
+  var rows = viewer.payments().where("month = {month.first_day()}")
+  if filter.family_id is some(id) { rows = rows.where("family_id = {id}") }
+  if filter.provider_id is some(id) { rows = rows.where("provider_id = {id}") }
+  db.page<Payment>(with_net(rows), "id", paging.page())
+}
+
+data Day is Json, Row { child_id: Int, date: Date, minutes: Int, kind: DayKind, amount: Usd }
+data Remittance is Json { payment: Payment, days: List<Day> }
+
+fn show_payment(viewer: Viewer, edit tx: Tx, id: Int) -> Remittance {
+  payment = error.found(tx.find<Payment>(with_net(viewer.payments()), id))
+  days = tx.all<Day>(
+    "select * from {viewer.paid_days()} where payment_id = {id} order by date, child_id"
+  )
+  Remittance { payment, days }
 }

@@ -69,3 +69,29 @@ test "two months that are paid at once still share their week" {
     expect saved_payments() == ["center 50.00 0.00"]
   })
 }
+
+test "a provider sees their own payments, and a parent their family's" {
+  with_rules(() => {
+    (lee, kim) = (add_shared_child("lee", contribution: 13), add_shared_child("kim"))
+    lee.attend(lee.center, ["2027-02-01 08:00-12:00"])
+    lee.attend(lee.home, ["2027-02-01 12:00-17:00"])
+    _ = lee.pay("2027-02")
+
+    path = "/months/2027-02/payments"
+    counts = [lee.parent, lee.center, kim.parent, kim.center].map(
+      person => person.client.get(path).int_at("items.size")
+    )
+    expect counts == [2, 1, 0, 0]
+    expect scenes.admin().get("{path}?provider_id={lee.center.id}").text_at("items.0.net")
+      == "24.00"
+    expect scenes.admin().get("{path}?family_id={kim.family_id}").int_at("items.size") == 0
+    expect scenes.admin().get("/months/2027-01/payments").int_at("items.size") == 0
+
+    expect lee.center.client.get("/payments/1").status() == 404
+    remittance = lee.home.client.get("/payments/1")
+    expect remittance.text_at("payment.month") == "2027-02"
+      and remittance.text_at("payment.net") == "28.00"
+    expect remittance.json_at("days")
+      == `[{"child_id":1,"date":"2027-02-01","minutes":300,"kind":"full","amount":35.00}]`
+  })
+}
