@@ -287,3 +287,10 @@ pub fn Viewer.payments(self) -> Rows<Payments> {
 pub fn Viewer.paid_days(self) -> Rows<PaidDays> {
   PaidDays.rows().where("payment_id in (select payment.id from {@payments()})").read_only()
 }
+
+pub data PaidMinutes is Row { line_id: Int, minutes: Int }
+
+// For the lines that a caller can already see.
+pub fn paid_minutes() -> Rows<PaidMinutes> {
+  "select line_id, sum(end_minute - start_minute) as minutes from {Spans.rows()} group by line_id"
+}

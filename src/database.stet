@@ -229,5 +229,6 @@ pub Migrations is db.Schema {
     db_rules.on_update("payment_is_final", "payment", "false"),
     db_rules.on_update("span_is_final", "span", "false"),
     db_rules.on_delete("span_is_kept", "span", "false"),
+    db.step("add_line_hold", "alter table line add column hold text"),
   ]
 }

@@ -5,7 +5,7 @@ import time { Date }
 import server/db { Tx }
 import server/row
 import ./access { Office }
-import ./allotment { Award, Line, Span }
+import ./allotment { Award, Held, Hold, Line, Span }
 import ./calendar
 import ./care { Amount, Month, Usd }
 import ./families
@@ -20,12 +20,13 @@ pub fn pay(office: Office, edit tx: Tx, family_id: Int, month: Month) -> List<In
   }
 
   owed = settlement.settle(load(office, edit tx, family_id, month))
+  save_holds(office, edit tx, family_id, month, owed.held)
   var ids = List<Int>()
   for payment in owed.payments { ids.push(save(office, edit tx, family_id, month, payment)) }
   ids
 }
 
-fn load(office: Office, edit tx: Tx, family_id: Int, month: Month) -> FamilyMonth {
+pub fn load(office: Office, edit tx: Tx, family_id: Int, month: Month) -> FamilyMonth {
   contribution = families.contribution_for(office, edit tx, family_id, month)
   rules = office_rules.rules_for(edit tx, month)
     else fail error.conflict("the office has no rules for that month", code: "no_rules")
@@ -122,4 +123,21 @@ fn save(office: Office, edit tx: Tx, family_id: Int, month: Month, payment: Paym
   )
 
   payment_id
+}
+
+fn save_holds(office: Office, edit tx: Tx, family_id: Int, month: Month, held: [Held]) {
+  tx.execute("""
+    update {office.lines()} set hold = null
+    where child_id in (select child.id from {office.children()} where child.family_id = {family_id})
+      and date between {month.first_day()} and {month.last_day()}
+      and hold is not null and id <> all({held.map(each => each.line_id)})
+    """)
+
+  for reason in Hold.all {
+    ids = held.filter(each => each.reason == reason).map(each => each.line_id)
+    if ids.is_empty() { continue }
+    tx.execute("""
+      update {office.lines()} set hold = {reason} where id = any({ids}) and hold is distinct from {reason}
+      """)
+  }
 }

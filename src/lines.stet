@@ -9,6 +9,7 @@ import server/http
 import server/owned
 import server/verbs { Verbs }
 import ./access { Parent, Viewer }
+import ./allotment { Hold }
 import ./calendar { ClockTime, Minute }
 import ./care { LineKind, Month, Status }
 
@@ -68,6 +69,8 @@ data LineRow is Row {
   kind: LineKind,
   status: Status,
   overlapping: List<Int>,
+  paid_minutes: Int,
+  hold: Hold?,
 }
 
 data LineView is Json {
@@ -80,6 +83,8 @@ data LineView is Json {
   kind: LineKind,
   status: Status,
   overlaps: List<Int>,  // The other lines that claim some of the same minutes.
+  paid_minutes: Int,
+  held_because: Hold?,  // Why the rest wasn't paid, when the month was last paid.
 }
 
 fn LineRow.view(self) -> LineView {
@@ -93,6 +98,8 @@ fn LineRow.view(self) -> LineView {
     kind: @kind,
     status: @status,
     overlaps: @overlapping,
+    paid_minutes: @paid_minutes,
+    held_because: @hold,
   }
 }
 
@@ -112,10 +119,13 @@ fn list_flagged(viewer: Viewer, month: Month, filter: Filter, paging: Paging) ->
 
 fn lines_in(viewer: Viewer, month: Month, filter: Filter) -> sql.Rows<LineRow> {
   var rows: sql.Rows<LineRow> = """
-    select id, child_id, provider_id, date, start_minute, end_minute, kind, status,
+    select id, child_id, provider_id, date, start_minute, end_minute, kind, status, hold,
       array(
         select other_id from {access.overlaps()} pair where line_id = line.id order by other_id
-      ) as overlapping
+      ) as overlapping,
+      coalesce((
+        select minutes from {access.paid_minutes()} paid where line_id = line.id
+      ), 0) as paid_minutes
     from {viewer.lines()} where date between {month.first_day()} and {month.last_day()}
     """
 

@@ -8,12 +8,15 @@ import server/http
 import server/owned
 import server/verbs { Verbs }
 import ./access { Office, Viewer }
+import ./allotment { Held }
 import ./care { Month, Usd }
 import ./ledger
 import ./rules { DayKind }
+import ./settlement
 
 pub fn add_routes(edit router: http.Router<Text>) {
   router.change("POST /families/:id/months/:month/payments", pay_family)
+  router.query("GET /families/:id/months/:month", preview)
   router.read("GET /months/:month/payments", list_payments)
   router.query("GET /payments/:id", show_payment)
 }
@@ -22,6 +25,23 @@ data Paid is Json { payment_ids: List<Int> }
 
 fn pay_family(office: Office, edit tx: Tx, id: Int, month: Month) -> Paid {
   Paid { payment_ids: ledger.pay(office, edit tx, id, month) }
+}
+
+data Owed is Json { provider_id: Int, gross: Usd, contribution: Usd, net: Usd }
+data Preview is Json { contribution: Usd, deducted: Usd, owed: List<Owed>, held: List<Held> }
+
+// Shows what paying the month now would do, even if it hasn't ended.
+fn preview(office: Office, edit tx: Tx, id: Int, month: Month) -> Preview {
+  family = ledger.load(office, edit tx, id, month)
+  settled = settlement.settle(family)
+  owed = settled.payments.map(payment => Owed {
+    provider_id: payment.provider_id,
+    gross: payment.gross,
+    contribution: payment.contribution,
+    net: payment.gross - payment.contribution,
+  })
+
+  Preview { contribution: family.contribution, deducted: family.deducted, owed, held: settled.held }
 }
 
 // The office pays `net`, and the provider collects `contribution` from the family.

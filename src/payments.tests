@@ -95,3 +95,37 @@ test "a provider sees their own payments, and a parent their family's" {
       == `[{"child_id":1,"date":"2027-02-01","minutes":300,"kind":"full","amount":35.00}]`
   })
 }
+
+test "a preview shows what would be paid and held, and saves nothing" {
+  with_rules(() => {
+    lee = add_shared_child("lee", contribution: 10)
+    lee.attend(lee.center, ["2027-02-01 08:00-13:00", "2027-02-02 08:00-13:00"])
+    lee.attend(lee.home, ["2027-02-01 12:00-17:00"])
+    shown = scenes.admin().get("/families/1/months/2027-02")
+    expect shown.json_at("owed")
+      == `[{"provider_id":3,"gross":50.00,"contribution":10.00,"net":40.00}]`
+    expect shown.json_at("held")
+      == `[{"line_id":1,"reason":"overlapping"},{"line_id":3,"reason":"overlapping"}]`
+    expect saved_payments().is_empty()
+
+    _ = lee.pay("2027-02")
+    expect scenes.admin().get("/families/1/months/2027-02").text_at("deducted") == "10.00"
+  })
+}
+
+test "a provider is told why a line was cut short, until the rest is paid" {
+  with_rules(() => {
+    lee = add_shared_child("lee", weekly_hours: 4)
+    lee.attend(lee.center, ["2027-02-01 08:00-14:00"])
+    _ = lee.pay("2027-02")
+    cut = lee.center.client.get("/months/2027-02/lines")
+    expect cut.int_at("items.0.paid_minutes") == 240
+    expect cut.text_at("items.0.held_because") == "over_weekly_hours"
+
+    _ = scenes.AwardBody { provider_ids: [lee.center.id], weekly_hours: 6 }.replace(lee.award_id)
+    _ = lee.pay("2027-02")
+    whole = lee.center.client.get("/months/2027-02/lines")
+    expect whole.int_at("items.0.paid_minutes") == 360 and not whole.contains("held_because")
+    expect saved_payments() == ["center 30.00 0.00", "center 20.00 0.00"]
+  })
+}
