@@ -7,4 +7,5 @@ limits src/main.stet
 
   // One file says which rows a statement can reach. Plain SQL could reach any.
   only src/access may use server/tables
+  only src/runs may use src/access.office_for_job, src/access.run_families_for_job
   nobody may use db.unchecked

@@ -7,6 +7,7 @@ import keys
 import sql { Everyone, Row, Rows, Writable }
 import server/auth
 import server/http
+import server/owned
 import server/tables
 import server/verbs
 
@@ -294,3 +295,18 @@ pub data PaidMinutes is Row { line_id: Int, minutes: Int }
 pub fn paid_minutes() -> Rows<PaidMinutes> {
   "select line_id, sum(end_minute - start_minute) as minutes from {Spans.rows()} group by line_id"
 }
+
+// ## Runs
+
+pub type Runs {}
+Runs is tables.Shared { name = "run" }
+
+pub type RunFamilies {}
+RunFamilies is tables.Shared { name = "run_family" }
+
+pub fn Office.runs(self) -> Writable<Runs, Everyone> { Runs.rows() }
+pub fn Office.run_families(self) -> Writable<RunFamilies, Everyone> { RunFamilies.rows() }
+
+// These have no caller, so package.stet lets only runs.stet use them.
+pub fn office_for_job() -> Office { Office {} }
+pub fn run_families_for_job() -> owned.Whole<RunFamilies, tables.Nobody> { RunFamilies.whole() }

@@ -2,6 +2,7 @@
 import server/db
 import server/db_rules
 import server/idempotency_sql
+import server/jobs_sql
 
 pub type Migrations {}
 
@@ -230,5 +231,22 @@ pub Migrations is db.Schema {
     db_rules.on_update("span_is_final", "span", "false"),
     db_rules.on_delete("span_is_kept", "span", "false"),
     db.step("add_line_hold", "alter table line add column hold text"),
+    jobs_sql.create_calls_table,
+    db.step(
+      "create_run",
+      """
+        create table run (
+          id bigserial primary key,
+          month date not null,
+          started_at timestamptz not null default now());
+        create table run_family (
+          id bigserial primary key,
+          run_id bigint not null references run,
+          family_id bigint not null references family,
+          due_at timestamptz,
+          unique (run_id, family_id));
+        create index run_family_due on run_family (due_at, id) where due_at is not null
+        """,
+    ),
   ]
 }

@@ -15,10 +15,7 @@ import ./settlement { Child, FamilyMonth, Payment, Provider }
 
 // Pays what's owed and hasn't been paid, and returns the new payments' ids.
 pub fn pay(office: Office, edit tx: Tx, family_id: Int, month: Month) -> List<Int> {
-  if not calendar.has_passed(month.last_day(), 1440, calendar.now()) {
-    fail error.conflict("that month hasn't ended yet", code: "not_ended")
-  }
-
+  check_has_ended(month)
   owed = settlement.settle(load(office, edit tx, family_id, month))
   save_holds(office, edit tx, family_id, month, owed.held)
   var ids = List<Int>()
@@ -26,11 +23,20 @@ pub fn pay(office: Office, edit tx: Tx, family_id: Int, month: Month) -> List<In
   ids
 }
 
+pub fn check_has_ended(month: Month) {
+  if not calendar.has_passed(month.last_day(), 1440, calendar.now()) {
+    fail error.conflict("that month hasn't ended yet", code: "not_ended")
+  }
+}
+
+pub fn rules_for(edit tx: Tx, month: Month) -> Rules {
+  office_rules.rules_for(edit tx, month)
+    else fail error.conflict("the office has no rules for that month", code: "no_rules")
+}
+
 pub fn load(office: Office, edit tx: Tx, family_id: Int, month: Month) -> FamilyMonth {
   contribution = families.contribution_for(office, edit tx, family_id, month)
-  rules = office_rules.rules_for(edit tx, month)
-    else fail error.conflict("the office has no rules for that month", code: "no_rules")
-
+  rules = rules_for(edit tx, month)
   deducted = row.required(tx.one<Amount>("""
     select coalesce(sum(contribution), 0) from {office.payments()}
     where family_id = {family_id} and month = {month.first_day()}

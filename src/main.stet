@@ -18,6 +18,7 @@ import ./families
 import ./lines
 import ./office_rules
 import ./payments
+import ./runs
 import ./sheets
 
 fn add_routes(edit router: http.Router<Text>) {
@@ -28,6 +29,7 @@ fn add_routes(edit router: http.Router<Text>) {
   sheets.add_routes(edit router)
   lines.add_routes(edit router)
   payments.add_routes(edit router)
+  runs.add_routes(edit router)
   router.health("/healthz", () => true)
 }
 
