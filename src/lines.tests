@@ -15,6 +15,7 @@ test "a parent confirms and disputes only their own child's lines" {
     _ = lee.center.submit(lee.child_id, ["2027-02-01 08:00-12:00", "2027-02-02 08:00-12:00"])
     _ = kim.center.submit(kim.child_id, ["2027-02-01 08:00-12:00"])
     expect lee.parent.confirm([1, 3]).status() == 404
+    expect lee.parent.dispute([3]).status() == 404
     expect lee.center.confirm([1]).status() == 403
     expect admin().post("/confirmations", `{"line_ids":[1]}`).status() == 403
     expect statuses(lee.parent) == ["unconfirmed", "unconfirmed"]

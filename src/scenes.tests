@@ -125,7 +125,8 @@ pub fn with_rules(scene: fn()) {
 
 // The provider submits the lines, and the parent confirms them.
 pub fn SharedChild.attend(self, provider: Person, lines: [Str]) {
-  ids = json.decode<List<Int>>(provider.submit(@child_id, lines).json_at("line_ids"))
+  reply = provider.submit(@child_id, lines)
+  ids = List.filled_by(lines.size, i => reply.int_at("line_ids.{i}"))
   expect @parent.confirm(ids).status() == 204
 }
 

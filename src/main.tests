@@ -1,0 +1,59 @@
+// These find each route by themselves, including any that's added later.
+import keys { KeyChecks }
+import sim
+import server/access_test { Customer }
+import server/request_search
+import server/scenarios
+import ./scenes { add_person, add_shared_child, admin, with_rules }
+
+with scenarios, Keys, KeyChecks = scenes.test_keys()
+
+// A family and its providers, with one paid line and one in each other state.
+fn set_up_family(name: Str) -> Customer {
+  family = add_shared_child(name, contribution: 10, weekly_hours: 8)
+  (parent, center, home) = (family.parent, family.center, family.home)
+  family.attend(center, ["2027-02-01 08:00-12:00"])
+  _ = family.pay("2027-02")
+  family.attend(home, ["2027-02-01 11:00-17:00", "2027-02-02 12:00-17:00 absent"])
+  sheet = center.submit(family.child_id, [
+    "2027-02-03 08:00-12:00",
+    "2027-02-04 08:00-12:00",
+    "2027-02-05 08:00-12:00",
+  ])
+  _ = parent.client.get("/months/2027-02/lines")
+  _ = parent.dispute([sheet.int_at("line_ids.0")])
+  _ = center.client.delete("/lines/{sheet.int_at("line_ids.1")}")
+  for role in [Role.caseworker, Role.admin] { _ = add_person("{name}'s {role}", role) }
+  for path in [
+    "/rules/2027-02", "/months/2027-02/flagged-lines",
+    "/months/2027-02/payments",
+  ] {
+    _ = parent.client.get(path)
+  }
+
+  Customer {
+    people: [parent.client, center.client, home.client],
+    staff: [admin()],
+    staff_only: [
+      "/accounts/*",
+      "/families/*",
+      "/awards/*",
+      "/runs/*",
+      "/months/:month/runs",
+      "POST /children/:id/awards",
+      "PUT /rules/:month",
+    ],
+  }
+}
+
+test "each route keeps families and their providers apart" {
+  set_time_limit(10m)
+  access_test.run(with_rules, set_up_family, [:shared("GET /rules/:month")])
+}
+
+test "no sequence of requests panics or breaks one of the database's rules" (
+  seed: request_search.Seed,
+) {
+  set_time_limit(10m)
+  request_search.run(with_rules, seed, set_up_family, requests: 200)
+}
