@@ -15,8 +15,12 @@ import ./rules { DayKind }
 import ./settlement
 
 pub fn add_routes(edit router: http.Router<Text>) {
-  router.change("POST /families/:id/months/:month/payments", pay_family)
-  router.query("GET /families/:id/months/:month", preview)
+  // The fullest month that a child can have takes about 150 ms to settle, and a family has several.
+  router.with(http.Options { cpu: 10s }, group => {
+    group.change("POST /families/:id/months/:month/payments", pay_family)
+    group.query("GET /families/:id/months/:month", preview)
+  })
+
   router.read("GET /months/:month/payments", list_payments)
   router.query("GET /payments/:id", show_payment)
 }

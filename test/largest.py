@@ -1,0 +1,121 @@
+#!/usr/bin/env python3
+"""Runs two copies of the built server on one database, and pays the fullest months that the limits
+allow for a child: ten providers, each with eight lines on every date, at the highest rate."""
+import calendar
+import json
+import os
+import subprocess
+import time
+import urllib.error
+import urllib.request
+from concurrent.futures import ThreadPoolExecutor
+
+ADMIN = "the-admin-token-of-this-test"
+PORTS = [int(os.environ["PORT"]), int(os.environ["PORT"]) + 1]
+RATE = 1_000_000
+
+
+def call(method, path, body=None, token=ADMIN, port=PORTS[0]):
+    request = urllib.request.Request(
+        f"http://127.0.0.1:{port}{path}",
+        data=None if body is None else json.dumps(body).encode(),
+        method=method,
+        headers={"authorization": f"Bearer {token}", "content-type": "application/json"},
+    )
+    try:
+        with urllib.request.urlopen(request, timeout=60) as reply:
+            return json.loads(reply.read() or "null")
+    except urllib.error.HTTPError as error:
+        raise AssertionError(f"{method} {path}: {error.code} {error.read()}") from None
+
+
+def wait_until(condition):
+    deadline = time.monotonic() + 120
+    while not condition():
+        assert time.monotonic() < deadline, "it took too long"
+        time.sleep(0.1)
+
+
+def is_up(port):
+    try:
+        return urllib.request.urlopen(f"http://127.0.0.1:{port}/healthz", timeout=5).status == 200
+    except OSError:
+        return False
+
+
+def all_items(path):
+    page = call("GET", path)
+    items = page["items"]
+    while page.get("next"):
+        page = call("GET", f"{path}?after={page['next']}")
+        items += page["items"]
+    return items
+
+
+def add_person(**fields):
+    id = call("POST", "/accounts", {"name": "x" * 100, **fields})["id"]
+    return id, call("POST", f"/accounts/{id}/token")["token"]
+
+
+def clock(minute):
+    return f"{minute // 60:02}:{minute % 60:02}"
+
+
+def fill_month(child, parent_token, providers, month):
+    """The providers take turns of 18 minutes, which fill each day."""
+    for turn, (_, token) in enumerate(providers):
+        lines = [
+            {"date": f"2025-{month:02}-{day:02}", "start": clock(start), "end": clock(start + 18),
+             "kind": "absent"}
+            for day in range(1, calendar.monthrange(2025, month)[1] + 1)
+            for start in range(turn * 18, 1440, 180)
+        ]
+        ids = call("POST", f"/children/{child}/sheets", {"lines": lines}, token)
+        call("POST", "/confirmations", ids, parent_token)
+
+
+def check():
+    rates = {"part_day": 1, "full_day": RATE}
+    call("PUT", "/rules/2025-01",
+         {"full_day_minutes": 144, "center": rates, "home": rates, "division": "proportional"})
+    parent, parent_token = add_person(role="parent")
+    providers = [add_person(role="provider", provider_kind="center") for _ in range(10)]
+    family = call("POST", "/families",
+                  {"name": "Lee", "parent_ids": [parent], "contribution": RATE})["id"]
+    child = call("POST", f"/families/{family}/children", {"name": "Mia"})["id"]
+    call("POST", f"/children/{child}/awards", {
+        "first_day": "0001-01-01", "last_day": "9999-12-31", "weekly_hours": 168,
+        "paid_absences": 366, "provider_ids": [id for id, _ in providers],
+    })
+    for month in [7, 8]:
+        fill_month(child, parent_token, providers, month)
+
+    assert len(call("GET", f"/families/{family}/months/2025-07")["owed"]) == 10
+    run = call("POST", "/months/2025-07/runs")["id"]
+    wait_until(lambda: call("GET", f"/runs/{run}")["waiting"] == 0)
+
+    with ThreadPoolExecutor() as pool:
+        path = f"/families/{family}/months/2025-08/payments"
+        replies = pool.map(lambda port: call("POST", path, port=port), PORTS)
+        assert sorted(len(reply["payment_ids"]) for reply in replies) == [0, 10]
+
+    for month in ["2025-07", "2025-08"]:
+        payments = all_items(f"/months/{month}/payments")
+        assert [(p["gross"], p["contribution"]) for p in payments] == [(31 * RATE, RATE / 10)] * 10
+        assert len(call("GET", f"/payments/{payments[0]['id']}")["days"]) == 31
+        assert [line["paid_minutes"] for line in all_items(f"/months/{month}/lines")] == [18] * 2480
+        assert all_items(f"/months/{month}/flagged-lines") == []
+
+
+servers = [
+    subprocess.Popen([os.environ["PROGRAM"]],
+                     env={**os.environ, "PORT": str(port), "ADMIN_TOKEN": ADMIN})
+    for port in PORTS
+]
+try:
+    wait_until(lambda: all(is_up(port) for port in PORTS))
+    check()
+finally:
+    for server in servers:
+        server.terminate()
+        server.wait()
