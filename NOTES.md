@@ -9,6 +9,8 @@
   deducted, and the rest isn't carried into another month.
 - **How is a wrong payment recovered?** The spec doesn't say. Here a payment is final, and the
   office has to recover it outside the service.
+- **What identifies a child?** Here it's the caseworker's record. A child who is entered twice is
+  treated as two children.
 
 ## Rules that must always hold
 1. Two providers are never paid for the same minute of my child's care, and nobody is paid twice.
@@ -20,3 +22,34 @@
 6. Care that's confirmed, approved and within the award is paid at the office's rates, even if it
    comes in late.
 7. A parent sees only their own family's records, and a provider only their own lines and payments.
+
+## Other rules
+- Dates and times are on the office's wall clock, even on a night when the clocks change. A line
+  stays within one date, so overnight care is split at 24:00. Weeks run from Monday to Sunday.
+- A sheet is refused whole if a line hasn't ended, is outside the provider's approved dates, or
+  overlaps one of that provider's own that hasn't been withdrawn.
+- A line can't be edited. Its provider withdraws it and submits another, which needs confirming.
+- A line that overlaps only an unconfirmed one is flagged, but still paid. A disputed line isn't
+  paid and holds up no other. A parent may change their mind until any of the line is paid.
+- A paid absence uses weekly hours, and can overlap another line, just as attendance does.
+- Within one payment of a month, hours and absences go to the earliest care first. What's been paid
+  is never taken back to make room for a line that comes later.
+- The line that reaches the weekly limit is paid up to it. The rest is paid if the award is raised.
+- All of a provider's paid minutes for a child on one date make one part day or full day, at the
+  rate for that kind of provider. There's no minimum for a part day.
+- A child has one award on any date. A new award doesn't bring back the hours or absences that were
+  spent earlier in its week or year. To approve a provider from a later date, end the award and add
+  another.
+- Once an award has paid for anything, its hours and absences can't be lowered, and it has to keep
+  the dates and providers that were paid.
+- The contribution is the family's, and not each child's. It's divided among the providers in the
+  month's first payments, and later ones bear only what those couldn't cover.
+- `largest_first` takes it from the provider who earned most, then the next. In a tie, the older
+  account goes first.
+- A month can be paid only after it has ended. Rules and contributions can't be set for a month once
+  it or a later one has been paid, to anyone for the rules, or for that family for a contribution.
+- A provider is told the ids of the lines that overlap theirs, but not whose they are or their times.
+- `ADMIN_TOKEN` can only be revoked by changing the setting.
+- A family has up to 10 parents, an award 10 providers, and a provider 8 lines for a child on one
+  date. A sheet has up to 248 lines, and a confirmation or dispute 1,000. A rate or a contribution
+  is at most 1,000,000.
