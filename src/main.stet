@@ -1,8 +1,8 @@
 // A subsidy office's service for childcare attendance claims. Any number of copies can share the
 // database. NOTES.md lists the rules that must always hold.
 //
-// allotment.stet, settlement.stet, contribution.stet and rules.stet work out what's paid, and use no
-// database. ledger.stet loads their input and saves their answer. access.stet says who may reach
+// allotment.stet, settlement.stet, contribution.stet and rules.stet work out what's paid, and use
+// no database. ledger.stet loads their input and saves their answer. access.stet says who may reach
 // which rows, database.stet has the tables, and the modules in add_routes have the routes.
 
 import cores

@@ -23,6 +23,7 @@ fn set_up_family(name: Str) -> Customer {
   _ = parent.client.get("/months/2027-02/lines")
   _ = parent.dispute([sheet.int_at("line_ids.0")])
   _ = center.client.delete("/lines/{sheet.int_at("line_ids.1")}")
+  _ = admin().put("/rules/2027-06", scenes.usual_rules)
   for role in [Role.caseworker, Role.admin] { _ = add_person("{name}'s {role}", role) }
   for path in [
     "/rules/2027-02", "/months/2027-02/flagged-lines",

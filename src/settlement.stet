@@ -98,6 +98,7 @@ fn price_day(
   claim rules.day_price(provider, earlier.sum(span => span.end_minute - span.start_minute))
       + result.amount
     == rules.day_price(provider, result.minutes)
+  claim (result.kind == :full) == (result.minutes >= rules.full_day_minutes)
 
   before = earlier.sum(span => span.minutes())
   minutes = before + spans.sum(span => span.minutes())
