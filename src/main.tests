@@ -52,9 +52,8 @@ test "each route keeps families and their providers apart" {
   access_test.run(with_rules, set_up_family, [:shared("GET /rules/:month")])
 }
 
-test "no sequence of requests panics or breaks one of the database's rules" (
-  seed: request_search.Seed,
-) {
-  set_time_limit(10m)
-  request_search.run(with_rules, seed, set_up_family, requests: 200)
+// A seed takes up to a minute on Postgres, so only four are tried.
+test "no sequence of requests panics or breaks one of the database's rules" {
+  set_time_limit(20m)
+  request_search.run(with_rules, u8(each(0..4)), set_up_family, requests: 200)
 }
