@@ -27,7 +27,19 @@ pub fn Rules.classify(self, minutes: Int) -> DayKind {
   if minutes < @full_day_minutes { :part } else { :full }
 }
 
+// The office's price list in cents, for claims. It shares no code with day_price.
+pub spec fn listed_price(rules: Rules, provider: ProviderKind, minutes: Int) -> Int {
+  is_full = minutes >= rules.full_day_minutes
+  if minutes <= 0 { return 0 }
+  match provider {
+    :center => if is_full { rules.center.full_day.units } else { rules.center.part_day.units }
+    :home => if is_full { rules.home.full_day.units } else { rules.home.part_day.units }
+  }
+}
+
 pub fn Rules.day_price(self, provider: ProviderKind, minutes: Int) -> Amount {
+  claim result.units == listed_price(self, provider, minutes)
+
   if minutes <= 0 { return 0 }
   rates = match provider {
     :center => @center

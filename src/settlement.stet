@@ -5,7 +5,7 @@ import time { Date }
 import ./allotment { Award, Held, Line, Span }
 import ./care { Amount, ProviderKind, Usd }
 import ./contribution
-import ./rules { DayKind, Division, Rules }
+import ./rules { DayKind, Division, Rules, listed_price }
 
 pub data Provider is Row { id: Int, kind: ProviderKind }
 
@@ -95,9 +95,9 @@ fn price_day(
 ) -> PaidDay {
   // A date that's paid in pieces earns what it would have earned all at once.
   claim result.minutes == (earlier + old spans).sum(span => span.end_minute - span.start_minute)
-  claim rules.day_price(provider, earlier.sum(span => span.end_minute - span.start_minute))
-      + result.amount
-    == rules.day_price(provider, result.minutes)
+  claim listed_price(rules, provider, earlier.sum(span => span.end_minute - span.start_minute))
+      + result.amount.units
+    == listed_price(rules, provider, result.minutes)
   claim (result.kind == :full) == (result.minutes >= rules.full_day_minutes)
 
   before = earlier.sum(span => span.minutes())
