@@ -1,14 +1,18 @@
 // These find each route by themselves, including any that's added later.
+import json
 import keys { KeyChecks }
 import sim
 import server/access_test { Customer }
 import server/request_search
 import server/scenarios
-import ./scenes { add_person, add_shared_child, admin, with_rules }
+import ./scenes { AwardBody, SharedChild, add_person, add_shared_child, admin, with_rules }
 
 with scenarios, Keys, KeyChecks = scenes.test_keys()
 
-// A family and its providers, with one paid line and one in each other state.
+// A family and its providers, with one paid line and one in each other state. Between them, this
+// and `do_office_work` send every write a request that works. Send one to any new route too, or
+// each seed of the search starts a hundred servers to find one, and takes a minute instead of
+// seconds.
 fn set_up_family(name: Str) -> Customer {
   family = add_shared_child(name, contribution: 10, weekly_hours: 8)
   (parent, center, home) = (family.parent, family.center, family.home)
@@ -23,8 +27,7 @@ fn set_up_family(name: Str) -> Customer {
   _ = parent.client.get("/months/2027-02/lines")
   _ = parent.dispute([sheet.int_at("line_ids.0")])
   _ = center.client.delete("/lines/{sheet.int_at("line_ids.1")}")
-  _ = admin().put("/rules/2027-06", scenes.usual_rules)
-  for role in [Role.caseworker, Role.admin] { _ = add_person("{name}'s {role}", role) }
+  do_office_work(name, family)
   for path in [
     "/rules/2027-02", "/months/2027-02/flagged-lines",
     "/months/2027-02/payments",
@@ -47,13 +50,32 @@ fn set_up_family(name: Str) -> Customer {
   }
 }
 
+fn do_office_work(name: Str, family: SharedChild) {
+  _ = admin().put("/rules/2027-06", scenes.usual_rules)
+  for role in [Role.caseworker, Role.admin] {
+    _ = admin().delete("/accounts/{add_person("{name}'s {role}", role).id}/token")
+  }
+
+  path = "/families/{family.family_id}"
+  _ = admin().put("{path}/parents", json.object().put("parent_ids", [family.parent.id]).finish())
+  _ = admin().put("{path}/contributions/2027-03", `{"amount":40}`)
+  _ = admin().get("{path}/months/2027-02")
+
+  award = AwardBody { provider_ids: [family.center.id, family.home.id], weekly_hours: 8 }
+  _ = award.replace(family.award_id)
+  renewal = AwardBody { ..award, first_day: "2028-01-01", last_day: "2028-12-31" }
+  _ = admin().delete("/awards/{renewal.add_for(family.child_id).int_at("id")}")
+  _ = admin().get("/runs/{admin().post("/months/2027-01/runs", "").int_at("id")}")
+}
+
 test "each route keeps families and their providers apart" {
   set_time_limit(10m)
   access_test.run(with_rules, set_up_family, [:shared("GET /rules/:month")])
 }
 
-// A seed takes up to a minute on Postgres, so only four are tried.
-test "no sequence of requests panics or breaks one of the database's rules" {
+test "no sequence of requests panics or breaks one of the database's rules" (
+  seed: request_search.Seed,
+) {
   set_time_limit(20m)
-  request_search.run(with_rules, u8(each(0..4)), set_up_family, requests: 200)
+  request_search.run(with_rules, seed, set_up_family, requests: 200)
 }
