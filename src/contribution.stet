@@ -7,6 +7,12 @@ pub fn divide(due: Int, earned: [Int], division: Division) -> List<Int> {
   claim result.size == earned.size
   claim result.sum() == min(due, earned.sum())
   claim every i in 0..earned.size { 0 <= result[i] <= earned[i] }
+  claim every i in 0..earned.size {
+    match division {
+      :proportional => is_in_proportion(result[i], result.sum(), earned[i], earned.sum())
+      :largest_first => result[i] == 0 or every j in 0..i { result[j] == earned[j] }
+    }
+  }
 
   match division {
     :proportional => in_proportion(min(due, earned.sum()), earned)
@@ -14,16 +20,17 @@ pub fn divide(due: Int, earned: [Int], division: Division) -> List<Int> {
   }
 }
 
+// The share is less than a cent from the exact proportion of `due`.
+pub spec fn is_in_proportion(share: Int, due: Int, earned: Int, all_earned: Int) -> Bool {
+  due == 0 or (share - 1) * all_earned < due * earned < (share + 1) * all_earned
+}
+
 // The fraction of a cent that one share drops is carried into the next, so none is lost.
 fn in_proportion(due: Int, earned: [Int]) -> List<Int> {
   proved require 0 <= due <= earned.sum(), earned.all(cents => cents >= 0)
   claim result.size == earned.size and result.sum() == due
   claim every i in 0..earned.size { 0 <= result[i] <= earned[i] }
-
-  // Each share is less than a cent from its exact proportion.
-  claim every i in 0..earned.size {
-    due == 0 or (result[i] - 1) * earned.sum() < due * earned[i] < (result[i] + 1) * earned.sum()
-  }
+  claim every i in 0..earned.size { is_in_proportion(result[i], due, earned[i], earned.sum()) }
 
   if due == 0 { return List.filled(earned.size, 0) }
 

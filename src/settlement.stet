@@ -7,6 +7,8 @@ import ./care { Amount, ProviderKind, Usd }
 import ./contribution
 import ./rules { DayKind, Division, Rules, listed_price }
 
+part settlement_claims
+
 pub data Provider is Row { id: Int, kind: ProviderKind }
 
 // `allotment.allot` says what `paid` needs.
@@ -44,6 +46,7 @@ pub fn settle(month: FamilyMonth) -> Settlement {
   claim month.deducted + result.payments.sum(payment => payment.contribution)
     == min(month.contribution, month.deducted + result.payments.sum(payment => payment.gross))
   claim every payment in result.payments { 0 <= payment.contribution <= payment.gross }
+  claim is_divided(result.payments, month.rules.division)
 
   var allotted = List<Allotted>(), held = List<Held>()
   for child in month.children {
@@ -107,9 +110,11 @@ fn price_day(
 }
 
 fn deduct(edit payments: List<Payment>, due: Amount, division: Division) {
+  proved require is_ranked(payments)
   claim payments.sum(payment => payment.contribution)
     == min(due, payments.sum(payment => payment.gross))
   claim every payment in payments { 0 <= payment.contribution <= payment.gross }
+  claim is_divided(payments, division)
 
   shares = contribution.divide(due.units, payments.map(payment => payment.gross.units), division)
   for at, edit payment in payments { payment.contribution = Usd.units(shares[at]) }
