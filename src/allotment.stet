@@ -6,7 +6,7 @@ import time { Date }
 import ./calendar { Minute }
 import ./care { LineKind, Status }
 
-part allotment_claims
+part allotment_claims, allotment_lemmas
 
 pub type WeeklyMinutes = Int where 0 <= it <= 7 * 1440
 
@@ -68,12 +68,28 @@ pub fn allot(edit paid: List<Span>, awards: [Award], lines: [Line]) -> List<Held
   claim keeps_weekly_hours(old paid, paid, awards)
   claim keeps_absences(old paid, paid, awards)
 
+  // A line is either paid in full or held, for a reason that's still true once all are decided.
+  spec is_clear = is_unambiguous(awards, lines)
+  claim if is_clear {
+    every line in lines { is_accounted_for(line, paid, result) }
+  }
+
+  claim if is_clear {
+    every hold in result { has_cause(hold, paid, awards, lines) }
+  }
+
   var held = List<Held>()
-  for line in lines {
+  for at, line in lines {
     invariant paid.size >= (old paid).size
     invariant every i in (old paid).size..paid.size { fits_award(paid[..i], paid[i], awards) }
     invariant keeps_weekly_hours(old paid, paid, awards)
     invariant keeps_absences(old paid, paid, awards)
+    invariant every i in 0..at { is_accounted_for(lines[i], paid, held) }
+    invariant if is_clear {
+      every hold in held {
+        any i in 0..at { is_cause(hold, lines[i], paid, awards, lines) }
+      }
+    }
 
     match decide(line, paid, awards, lines) {
       :nothing_owed => {}
@@ -102,7 +118,7 @@ fn decide(line: Line, paid: [Span], awards: [Award], lines: [Line]) -> Decision 
   claim match result {
     :pay(span) => span.start_minute == paid_until(line, paid)
       and (span.end_minute == line.end_minute or is_week_full(line, paid + [span], awards))
-    :hold(reason) => is_true_of(reason, line, paid, awards, lines)
+    :hold(reason) => is_owed(line, paid) and is_true_of(reason, line, paid, awards, lines)
     :nothing_owed => line.status == :withdrawn or paid_until(line, paid) >= line.end_minute
   }
 

@@ -146,3 +146,30 @@ spec fn needs_absence_over_allowance(line: Line, paid: [Span], awards: [Award]) 
     is_approved_by(line, award) and spent.size >= award.paid_absences
   }
 }
+
+// No two lines have one id, and no two awards cover one date.
+spec fn is_unambiguous(awards: [Award], lines: [Line]) -> Bool {
+  lines.all_distinct(line => line.id) and every i in 0..awards.size {
+    every j in 0..i {
+      awards[i].last_day < awards[j].first_day or awards[j].last_day < awards[i].first_day
+    }
+  }
+}
+
+spec fn is_owed(line: Line, paid: [Span]) -> Bool {
+  line.status != :withdrawn and paid_until(line, paid) < line.end_minute
+}
+
+spec fn is_accounted_for(line: Line, paid: [Span], held: [Held]) -> Bool {
+  not is_owed(line, paid) or any hold in held { hold.line_id == line.id }
+}
+
+spec fn is_cause(hold: Held, line: Line, paid: [Span], awards: [Award], lines: [Line]) -> Bool {
+  hold.line_id == line.id
+    and is_owed(line, paid)
+    and is_true_of(hold.reason, line, paid, awards, lines)
+}
+
+spec fn has_cause(hold: Held, paid: [Span], awards: [Award], lines: [Line]) -> Bool {
+  any line in lines { is_cause(hold, line, paid, awards, lines) }
+}
