@@ -7,7 +7,7 @@ import ./care { Amount, ProviderKind, Usd }
 import ./contribution
 import ./rules { DayKind, Division, Rules, listed_price }
 
-part settlement_claims
+part settlement_claims, settlement_lemmas
 
 pub data Provider is Row { id: Int, kind: ProviderKind }
 
@@ -20,7 +20,16 @@ pub data FamilyMonth {
   deducted: Amount,  // The part of the contribution that the month's earlier payments took.
   providers: List<Provider>,
   children: List<Child>,
-} where deducted <= contribution
+}
+  where deducted <= contribution
+    and has_no_repeats(providers.map(provider => provider.id))
+    and has_no_repeats(children.map(child => child.id))
+
+fn has_no_repeats(ids: [Int]) -> Bool {
+  claim result == ids.all_distinct(id => id)
+
+  Set.of(ids).size == ids.size
+}
 
 type Earned = Usd where it >= 0
 
@@ -48,16 +57,30 @@ pub fn settle(month: FamilyMonth) -> Settlement {
   claim every payment in result.payments { 0 <= payment.contribution <= payment.gross }
   claim is_divided(result.payments, month.rules.division)
 
+  // A provider gets one payment, which is the sum of its days at the office's rates.
+  claim result.payments.all_distinct(payment => payment.provider_id)
+  claim every payment in result.payments { is_itemized(payment, month) }
+
   var allotted = List<Allotted>(), held = List<Held>()
-  for child in month.children {
+  for at, child in month.children {
+    invariant allotted.size == at
+    invariant every i in 0..at { is_for(allotted[i], month.children[i]) }
+
     var spans = copy child.paid
     held.append(allotment.allot(edit spans, child.awards, child.lines))
     allotted.push(Allotted { child_id: child.id, spans, first_new: child.paid.size })
   }
 
   var payments = List<Payment>()
-  for provider in month.providers {
-    days = allotted.flat_map(child => new_days(child, provider, month.rules))
+  for at, provider in month.providers {
+    invariant every payment in payments { is_itemized(payment, month) }
+    invariant every payment in payments {
+      any i in 0..at { month.providers[i].id == payment.provider_id }
+    }
+
+    invariant payments.all_distinct(payment => payment.provider_id)
+
+    days = providers_days(allotted, provider, month.rules)
     if days.is_empty() { continue }
     payments.push(Payment {
       provider_id: provider.id,
@@ -72,20 +95,57 @@ pub fn settle(month: FamilyMonth) -> Settlement {
   Settlement { payments, held }
 }
 
+fn providers_days(children: [Allotted], provider: Provider, rules: Rules) -> List<PaidDay> {
+  proved require children.all_distinct(child => child.child_id)
+  claim result.all_distinct(day => (day.child_id, day.date))
+  claim every day in result {
+    any child in children {
+      day.child_id == child.child_id
+        and is_priced(day, child.spans[..child.first_new], provider, rules)
+    }
+  }
+
+  var days = List<PaidDay>()
+  for at, child in children {
+    invariant days.all_distinct(day => (day.child_id, day.date))
+    invariant every day in days {
+      any i in 0..at {
+        day.child_id == children[i].child_id
+          and is_priced(day, children[i].spans[..children[i].first_new], provider, rules)
+      }
+    }
+
+    days.append(new_days(child, provider, rules))
+  }
+
+  days
+}
+
 fn new_days(child: Allotted, provider: Provider, rules: Rules) -> List<PaidDay> {
+  claim result.all_distinct(day => day.date)
+  claim every day in result {
+    day.child_id == child.child_id
+      and is_priced(day, child.spans[..child.first_new], provider, rules)
+  }
+
   earlier = child.spans[..child.first_new].filter(span => span.provider_id == provider.id)
   new = child.spans[child.first_new..].filter(span => span.provider_id == provider.id)
-  Set.of(new.map(span => span.date)).map(date => {
+  dates = Set.of(new.map(span => span.date)).keys()
+  var days = List<PaidDay>()
+  for at, date in dates {
+    invariant days.size == at and every i in 0..at { days[i].date == dates[i] }
+    invariant every day in days {
+      day.child_id == child.child_id
+        and is_priced(day, child.spans[..child.first_new], provider, rules)
+    }
+
+    proof sum_of_day(child.spans[..child.first_new], provider.id, date)
+    before = earlier.filter(span => span.date == date)
     on_date = new.filter(span => span.date == date)
-    price_day(
-      child.child_id,
-      date,
-      earlier.filter(span => span.date == date),
-      on_date,
-      provider.kind,
-      rules,
-    )
-  })
+    days.push(price_day(child.child_id, date, before, on_date, provider.kind, rules))
+  }
+
+  days
 }
 
 fn price_day(
@@ -96,6 +156,8 @@ fn price_day(
   provider: ProviderKind,
   rules: Rules,
 ) -> PaidDay {
+  claim result.child_id == child_id and result.date == date and result.spans == old spans
+
   // A date that's paid in pieces earns what it would have earned all at once.
   claim result.minutes == (earlier + old spans).sum(span => span.end_minute - span.start_minute)
   claim listed_price(rules, provider, earlier.sum(span => span.end_minute - span.start_minute))
@@ -115,6 +177,10 @@ fn deduct(edit payments: List<Payment>, due: Amount, division: Division) {
     == min(due, payments.sum(payment => payment.gross))
   claim every payment in payments { 0 <= payment.contribution <= payment.gross }
   claim is_divided(payments, division)
+  claim payments.size == (old payments).size
+  claim every i, before in old payments {
+    identical(payments[i], Payment { ..before, contribution: payments[i].contribution })
+  }
 
   shares = contribution.divide(due.units, payments.map(payment => payment.gross.units), division)
   for at, edit payment in payments { payment.contribution = Usd.units(shares[at]) }

@@ -28,3 +28,40 @@ spec fn is_divided(payments: [Payment], division: Division) -> Bool {
     }
   }
 }
+
+spec fn is_for(allotted: Allotted, child: Child) -> Bool {
+  allotted.child_id == child.id and allotted.spans[..allotted.first_new] == child.paid
+}
+
+spec fn minutes_with(provider_id: Int, date: Date, paid: [Span]) -> Int {
+  paid.sum(span => if span.provider_id == provider_id and span.date == date {
+    span.end_minute - span.start_minute
+  } else {
+    0
+  })
+}
+
+// The day has only that provider's spans on its date. Together with what `paid` has for them on
+// that date, it earns the listed price.
+spec fn is_priced(day: PaidDay, paid: [Span], provider: Provider, rules: Rules) -> Bool {
+  before = minutes_with(provider.id, day.date, paid)
+  day.spans.size > 0
+    and every span in day.spans { span.provider_id == provider.id and span.date == day.date }
+    and day.minutes == before + day.spans.sum(span => span.end_minute - span.start_minute)
+    and (day.kind == :full) == (day.minutes >= rules.full_day_minutes)
+    and listed_price(rules, provider.kind, before) + day.amount.units
+      == listed_price(rules, provider.kind, day.minutes)
+}
+
+spec fn is_itemized(payment: Payment, month: FamilyMonth) -> Bool {
+  payment.days.size > 0
+    and payment.gross == payment.days.sum(day => day.amount)
+    and payment.days.all_distinct(day => (day.child_id, day.date))
+    and any provider in month.providers {
+      provider.id == payment.provider_id and every day in payment.days {
+        any child in month.children {
+          child.id == day.child_id and is_priced(day, child.paid, provider, month.rules)
+        }
+      }
+    }
+}
