@@ -67,6 +67,7 @@ pub fn allot(edit paid: List<Span>, awards: [Award], lines: [Line]) -> List<Held
   claim if no_minute_twice(old paid) { no_minute_twice(paid) }
   claim keeps_weekly_hours(old paid, paid, awards)
   claim keeps_absences(old paid, paid, awards)
+  claim is_payable(paid[(old paid).size..], old paid, awards, lines)
 
   // A line is either paid in full or held, for a reason that's still true once all are decided.
   spec is_clear = is_unambiguous(awards, lines)

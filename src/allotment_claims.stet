@@ -148,7 +148,7 @@ spec fn needs_absence_over_allowance(line: Line, paid: [Span], awards: [Award]) 
 }
 
 // No two lines have one id, and no two awards cover one date.
-spec fn is_unambiguous(awards: [Award], lines: [Line]) -> Bool {
+pub spec fn is_unambiguous(awards: [Award], lines: [Line]) -> Bool {
   lines.all_distinct(line => line.id) and every i in 0..awards.size {
     every j in 0..i {
       awards[i].last_day < awards[j].first_day or awards[j].last_day < awards[i].first_day
@@ -160,7 +160,7 @@ spec fn is_owed(line: Line, paid: [Span]) -> Bool {
   line.status != :withdrawn and paid_until(line, paid) < line.end_minute
 }
 
-spec fn is_accounted_for(line: Line, paid: [Span], held: [Held]) -> Bool {
+pub spec fn is_accounted_for(line: Line, paid: [Span], held: [Held]) -> Bool {
   not is_owed(line, paid) or any hold in held { hold.line_id == line.id }
 }
 
@@ -170,6 +170,19 @@ spec fn is_cause(hold: Held, line: Line, paid: [Span], awards: [Award], lines: [
     and is_true_of(hold.reason, line, paid, awards, lines)
 }
 
-spec fn has_cause(hold: Held, paid: [Span], awards: [Award], lines: [Line]) -> Bool {
+pub spec fn has_cause(hold: Held, paid: [Span], awards: [Award], lines: [Line]) -> Bool {
   any line in lines { is_cause(hold, line, paid, awards, lines) }
+}
+
+// ## For settle's claims
+// A settlement groups the spans by provider and date, so these don't depend on their order.
+
+// Adding `new` to `before` pays for nothing that it shouldn't.
+pub spec fn is_payable(new: [Span], before: [Span], awards: [Award], lines: [Line]) -> Bool {
+  (every span in new {
+    is_claimed(span, lines) and any award in awards { covers(award, span) }
+  })
+    and (if no_minute_twice(before) { no_minute_twice(before + new) })
+    and keeps_weekly_hours(before, before + new, awards)
+    and keeps_absences(before, before + new, awards)
 }

@@ -30,7 +30,7 @@ spec fn is_divided(payments: [Payment], division: Division) -> Bool {
 }
 
 spec fn is_for(allotted: Allotted, child: Child) -> Bool {
-  allotted.child_id == child.id and allotted.spans[..allotted.first_new] == child.paid
+  allotted.child_id == child.id and allotted.earlier == child.paid
 }
 
 spec fn minutes_with(provider_id: Int, date: Date, paid: [Span]) -> Int {
@@ -64,4 +64,22 @@ spec fn is_itemized(payment: Payment, month: FamilyMonth) -> Bool {
         }
       }
     }
+}
+
+// All the spans that the payments have for a child.
+spec fn spans_for(child_id: Int, payments: [Payment]) -> [Span] {
+  payments.flat_map(payment => spans_in(child_id, payment.days))
+}
+
+spec fn spans_in(child_id: Int, days: [PaidDay]) -> [Span] {
+  days.flat_map(day => if day.child_id == child_id { day.spans } else { [] })
+}
+
+spec fn is_settled(child: Child, new: [Span], held: [Held]) -> Bool {
+  allotment.is_payable(new, child.paid, child.awards, child.lines)
+    and every line in child.lines { allotment.is_accounted_for(line, child.paid + new, held) }
+}
+
+spec fn explains(child: Child, new: [Span], hold: Held) -> Bool {
+  allotment.has_cause(hold, child.paid + new, child.awards, child.lines)
 }
