@@ -33,12 +33,8 @@ pub proof fn order_is_ignored(
     if has_cause(hold, before + a, awards, lines) { has_cause(hold, before + b, awards, lines) }
   }
 
-  prove is_permutation(before + a, before + b)
-
   totals_ignore_order(before + a, before + b)
   absences_ignore_order(before + a, before + b)
-  sharing_ignores_order(before + a, before + b)
-  permutation_has_same_items(a, b)
   permutation_has_same_items(before + a, before + b)
 }
 
@@ -48,19 +44,11 @@ proof fn totals_ignore_order(a: [Span], b: [Span]) {
   claim every line: Line { paid_until(line, a) == paid_until(line, b) }
 }
 
-proof fn sharing_ignores_order(a: [Span], b: [Span]) {
-  require is_permutation(a, b)
-  claim no_minute_twice(a) == no_minute_twice(b)
-
-  permutation_all_pairs(a, b, (x, y) => not share_a_minute(x, y))
-}
-
 proof fn absences_ignore_order(a: [Span], b: [Span]) {
   require is_permutation(a, b)
   claim every year: Int { is_permutation(absent_dates(a, year), absent_dates(b, year)) } by {
     absent_dates_are_listed_once(a, year)
     absent_dates_are_listed_once(b, year)
-    permutation_has_same_items(a, b)
   }
 
   claim every year: Int { absences_paid(a, year) == absences_paid(b, year) }

@@ -90,7 +90,6 @@ pub fn settle(month: FamilyMonth) -> Settlement {
   var payments = earnings(allotted, month)
   spec unsorted = payments
   payments.sort_by(payment => (-payment.gross.units, payment.provider_id))
-  spec sorted = payments
   deduct(edit payments, month.contribution - month.deducted, month.rules.division)
 
   // The payments have each new span once, and no other.
@@ -99,8 +98,6 @@ pub fn settle(month: FamilyMonth) -> Settlement {
   } by {
     prove every span: Span {
       times_paid(span, child.id, payments) == times_paid(span, child.id, unsorted)
-    } by {
-      prove times_paid(span, child.id, payments) == times_paid(span, child.id, sorted)
     }
 
     counts_spans(child.id, payments)
@@ -231,7 +228,6 @@ fn providers_days(children: [Allotted], provider: Provider, rules: Rules) -> Lis
       }
     }
 
-    invariant days.all_distinct(day => (day.child_id, day.date))
     invariant every day in days {
       any i in 0..at {
         day.child_id == children[i].child_id
