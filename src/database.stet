@@ -248,5 +248,57 @@ pub Migrations is db.Schema {
         create index run_family_due on run_family (due_at, id) where due_at is not null
         """,
     ),
+
+    // These tie the money to the minutes.
+    db.step(
+      "tie_span_to_paid_day",
+      """
+        alter table span add constraint span_is_in_a_paid_day
+          foreign key (payment_id, child_id, date) references paid_day;
+        create index paid_day_by_child on paid_day (child_id, date)
+        """,
+    ),
+
+    // A day's `minutes` are for its whole date, so they count the spans of earlier payments too.
+    db_rules.always(
+      "paid_day_matches_its_spans",
+      "paid_day",
+      """
+        (select
+            sum(span.end_minute - span.start_minute)
+              filter (where span.provider_id = payment.provider_id) = paid_day.minutes
+            and bool_and(span.provider_id = payment.provider_id)
+              filter (where span.payment_id = payment.id)
+          from payment, span
+          where payment.id = paid_day.payment_id and span.payment_id <= payment.id
+            and span.child_id = paid_day.child_id and span.date = paid_day.date)
+        """,
+    ),
+
+    // With earlier payments for its date, it comes to the rate in force. It has to be in a payment
+    // for its own family and month, or it would bear the wrong contribution.
+    db_rules.on_insert(
+      "paid_day_has_the_listed_price",
+      "paid_day",
+      """
+        exists (
+          select 1 from payment, (
+            select rules from office_rules where from_month <= new.date order by from_month desc limit 1
+          ) office
+          where payment.id = new.payment_id
+            and payment.family_id = (select family_id from child where child.id = new.child_id)
+            and payment.month = new.date - extract(day from new.date)::int + 1
+            and new.kind = case
+              when new.minutes < (office.rules ->> 'full_day_minutes')::int then 'part' else 'full' end
+            and (office.rules
+                -> (select provider_kind from account where account.id = payment.provider_id)
+                ->> (new.kind || '_day'))::numeric = (
+              select sum(paid_day.amount) from paid_day
+              where paid_day.child_id = new.child_id and paid_day.date = new.date
+                and payment.provider_id = (
+                  select other.provider_id from payment other where other.id = paid_day.payment_id)))
+        """,
+    ),
+    db_rules.on_update("paid_day_is_final", "paid_day", "false"),
   ]
 }

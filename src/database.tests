@@ -68,12 +68,37 @@ fn refusal_of(statement: sql.Statement) -> Text {
   "saved"
 }
 
-fn refusal_of_paying(line_id: Int) -> Text {
+// A payment for the whole of one line. By default it's a part day at the home provider's rate.
+data Forged {
+  line_id: Int,
+  amount: Int = 20,
+  kind: Text = "part",
+  extra_minutes: Int = 0,
+  family_id: Int = 1,
+  month: Text = "2027-02-01",
+  contribution: Int = 0,
+  payee: Int? = none,
+}
+
+fn Forged.refusal(self) -> Text {
   refusal_of("""
-    insert into span select id, 1, child_id, 1, provider_id, date, start_minute, end_minute, kind
-    from line where id = {line_id}
+    with claimed as (select * from line where id = {@line_id}),
+    paid as (
+      insert into payment (family_id, month, provider_id, gross, contribution)
+      select {@family_id}, {@month}::text::date, coalesce({@payee}, provider_id), {@amount}::int8,
+        {@contribution}::int8
+      from claimed returning id),
+    days as (
+      insert into paid_day
+      select paid.id, child_id, date, end_minute - start_minute + {@extra_minutes}::int8, {@kind}, {@amount}::int8
+      from paid, claimed)
+    insert into span
+    select claimed.id, paid.id, child_id, 1, provider_id, date, start_minute, end_minute, kind
+    from paid, claimed
     """)
 }
+
+fn refusal_of_paying(line_id: Int) -> Text { Forged { line_id }.refusal() }
 
 test "time that mustn't be paid is refused, even by plain SQL" {
   with_paid_month(lee => {
@@ -90,6 +115,61 @@ test "time that mustn't be paid is refused, even by plain SQL" {
     expect refusal_of_paying(6).contains("absences_are_within_award")
     expect refusal_of_paying(7) == "saved"
     expect refusal_of_paying(8).contains("span_is_confirmed_and_approved")
+  })
+}
+
+test "a day has to have its spans' minutes, at the listed price, in the right payment" {
+  with_paid_month(lee => {
+    kim = scenes.add_household("kim")
+    lee.attend(lee.home, ["2027-02-16 08:00-09:00"])
+    day = Forged { line_id: 4 }
+    for wrong in [
+      Forged { ..day, extra_minutes: 1 },
+      Forged { ..day, amount: 30, payee: lee.center.id },
+    ] {
+      expect wrong.refusal().contains("paid_day_matches_its_spans")
+    }
+
+    for wrong in [
+      Forged { ..day, amount: 19 },
+      Forged { ..day, amount: 30 },
+      Forged { ..day, amount: 35, kind: "full" },
+      Forged { ..day, family_id: kim.id },
+      Forged { ..day, month: "2027-01-01", contribution: 10 },
+    ] {
+      expect wrong.refusal().contains("paid_day_has_the_listed_price")
+    }
+
+    expect day.refusal() == "saved"
+  })
+}
+
+test "a date that has been paid isn't paid afresh for a late line, or added to for nothing" {
+  with_paid_month(lee => {
+    lee.attend(lee.center, ["2027-02-08 12:00-13:00", "2027-02-16 12:00-13:00"])
+    for (line_id, rule) in [(4, "paid_day_matches_its_spans"), (5, "span_is_in_a_paid_day")] {
+      expect refusal_of("""
+        insert into span select id, 1, child_id, 1, provider_id, date, start_minute, end_minute, kind
+        from line where id = {line_id}
+        """)
+        .contains(rule)
+    }
+
+    late = Forged { line_id: 4, amount: 0, extra_minutes: 60 }
+    expect Forged { ..late, extra_minutes: 0 }.refusal().contains("paid_day_matches_its_spans")
+    expect Forged { ..late, amount: 30 }.refusal().contains("paid_day_has_the_listed_price")
+    expect late.refusal() == "saved"
+  })
+}
+
+test "a paid day can't be changed or removed" {
+  with_paid_month(lee => {
+    expect refusal_of("update paid_day set kind = 'full'").contains("paid_day_is_final")
+    expect refusal_of("update paid_day set minutes = minutes").contains("paid_day_is_final")
+    expect refusal_of("update paid_day set date = date + 14").contains("span_is_in_a_paid_day")
+    expect refusal_of("delete from paid_day").contains("span_is_in_a_paid_day")
+    expect refusal_of("insert into paid_day values (1, {lee.child_id}, '2027-02-02', 0, 'part', 0)")
+      .contains("paid_day_matches_its_spans")
   })
 }
 
