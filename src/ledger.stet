@@ -87,6 +87,7 @@ fn load_child(office: Office, edit tx: Tx, id: Int, month: Month) -> Child {
       and date not between {first}::date - 6 and {last}::date + 6
     """)
 
+  // allow(slow-guard): settle's proof needs these checks, which cost far less than settling does
   Child { id, awards, lines, paid: nearby + absences }
 }
 

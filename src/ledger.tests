@@ -1,0 +1,241 @@
+// Plays random histories on the server and on a plain model, which shares no code with it. This is
+// what checks the loading and saving on either side of the proved settlement.
+import keys { KeyChecks }
+import random { Rng }
+import server/scenarios { Reply }
+import ./care { Status }
+import ./scenes { AwardBody, Person, admin, with_rules }
+
+with scenarios, Keys, KeyChecks = scenes.test_keys()
+
+// In order, and at the edges of weeks, months and years. `award` is 0 for a child's first award,
+// and 1 for the second, which begins in midweek.
+data ModelDate { text: Text, week: Int, award: Int }
+
+const dates: List<ModelDate> = [
+  ModelDate { text: "2026-01-01", week: 0, award: 0 },
+  ModelDate { text: "2026-11-30", week: 1, award: 0 },
+  ModelDate { text: "2026-12-06", week: 1, award: 0 },
+  ModelDate { text: "2026-12-28", week: 2, award: 0 },
+  ModelDate { text: "2026-12-31", week: 2, award: 1 },
+  ModelDate { text: "2027-01-01", week: 2, award: 1 },
+  ModelDate { text: "2027-01-04", week: 3, award: 1 },
+]
+
+const months: List<Text> = ["2026-01", "2026-11", "2026-12", "2027-01"]
+
+// Provider 0 is a center, and 1 a home. The rules and the contribution both change in 2027.
+fn model_price(month: Str, provider: Int, hours: Int) -> Int {
+  if hours == 0 { return 0 }
+  if month == "2027-01" {
+    return if hours >= 2 { [51, 37][provider] } else { [30, 20][provider] }
+  }
+
+  if hours >= 5 { [50, 35][provider] } else { [30, 20][provider] }
+}
+
+fn model_contribution(month: Str) -> Int {
+  if month == "2027-01" { 25 } else { 45 }
+}
+
+// Its id is its position, counting from 1. It's paid from its start, an hour at a time.
+data Entry {
+  child: Int,
+  provider: Int,
+  day: Int,
+  from: Int,
+  to: Int,
+  is_absent: Bool,
+  status: Status = :unconfirmed,
+  paid_hours: Int = 0,
+}
+
+fn Entry.is_in(self, month: Str) -> Bool { dates[@day].text.starts_with(month) }
+
+fn Entry.meets(self, other: Entry) -> Bool {
+  @child == other.child and @day == other.day and @from < other.to and other.from < @to
+}
+
+data Terms { id: Int, hours: Int, absences: Int }
+
+data Model {
+  parent: Person,
+  providers: List<Person>,
+  terms: List<List<Terms>>,
+  entries: List<Entry> = [],
+}
+
+fn Model.award_body(self, award: Int, terms: Terms) -> AwardBody {
+  AwardBody {
+    provider_ids: @providers.map(provider => provider.id),
+    first_day: ["2026-01-01", "2026-12-31"][award],
+    last_day: ["2026-12-30", "2027-12-31"][award],
+    weekly_hours: scenes.Hours.units(terms.hours * 100),
+    paid_absences: terms.absences,
+  }
+}
+
+// Family 1 has children 1 and 2. Another family has been paid in the same weeks by the same center.
+fn set_up(edit rng: Rng) -> Model {
+  new_rules = scenes.usual_rules.replace("300", "120").replace("50", "51").replace("35", "37")
+  expect admin().put("/rules/2027-01", new_rules.replace("proportional", "largest_first")).status()
+    == 204
+  lees = scenes.add_household("lee", contribution: 45)
+  _ = scenes.enroll_child(lees.id, "sibling")
+  expect admin().put("/families/1/contributions/2027-01", `{"amount":25}`).status() == 204
+
+  kim = scenes.add_shared_child("kim", contribution: 7)
+  kim.attend(kim.center, ["2026-12-28 10:00-18:00 absent"])
+  expect kim.pay("2026-12").int_at("payment_ids.size") == 1
+
+  var model = Model { parent: lees.parent, providers: [kim.center, kim.home], terms: [[], []] }
+  for child in 0..2 {
+    for award in 0..2 {
+      terms = Terms { id: 0, hours: 2 + rng.below(9), absences: rng.below(3) }
+      id = model.award_body(award, terms).add_for(child + 1).int_at("id")
+      model.terms[child].push(Terms { ..terms, id })
+    }
+  }
+
+  model
+}
+
+// The other family has line 1.
+fn line_id(at: Int) -> Int { at + 2 }
+
+fn Model.submit(edit self, entry: Entry) {
+  kind = if entry.is_absent { "absent" } else { "attended" }
+  line = "{dates[entry.day].text} {entry.from}:00-{entry.to}:00 {kind}"
+  is_repeat = @entries.any(
+    own => own.provider == entry.provider and own.status != :withdrawn and own.meets(entry)
+  )
+  reply = @providers[entry.provider].submit(entry.child + 1, [line])
+  expect reply.status() == if is_repeat { 409 } else { 201 }
+  if not is_repeat { @entries.push(entry) }
+}
+
+fn Model.set_status(edit self, at: Int, status: Status) {
+  entry = @entries[at]
+  reply = match status {
+    :confirmed => @parent.confirm([line_id(at)])
+    :withdrawn => @providers[entry.provider].client.delete("/lines/{line_id(at)}")
+    else => @parent.dispute([line_id(at)])
+  }
+
+  is_refused = status != entry.status and (entry.paid_hours > 0 or entry.status == :withdrawn)
+  expect reply.status() == if is_refused { 409 } else { 204 }
+  if not is_refused { @entries[at].status = status }
+}
+
+fn Model.raise_award(edit self, child: Int, award: Int) {
+  terms = @terms[child][award]
+  raised = Terms { ..terms, hours: terms.hours + 2, absences: terms.absences + 1 }
+  expect @award_body(award, raised).replace(terms.id).status() == 204
+  @terms[child][award] = raised
+}
+
+fn Model.can_pay_an_hour(self, entry: Entry) -> Bool {
+  date = dates[entry.day]
+  terms = @terms[entry.child][date.award]
+  paid = @entries.filter(each => each.child == entry.child and each.paid_hours > 0)
+  absent_days =
+    Set.of(paid.filter(each => each.is_absent and each.is_in(date.text[..4])).map(each => each.day))
+  entry.status == :confirmed
+    and entry.from + entry.paid_hours < entry.to
+    and @entries.count(other => other.status == :confirmed and other.meets(entry)) == 1
+    and paid.filter(each => dates[each.day].week == date.week).sum(each => each.paid_hours)
+      < terms.hours
+    and (not entry.is_absent or absent_days.has(entry.day) or absent_days.size < terms.absences)
+}
+
+fn Model.earned(self, month: Str, provider: Int) -> Int {
+  @entries
+    .filter(entry => entry.provider == provider and entry.is_in(month))
+    .group_by(entry => (entry.child, entry.day))
+    .values()
+    .sum(day => model_price(month, provider, day.sum(entry => entry.paid_hours)))
+}
+
+fn cents_at(reply: Reply, path: Str) -> Int {
+  (Usd.read(reply.text_at(path)) else panic("{path} isn't an amount")).units
+}
+
+fn Model.pay(edit self, month: Str) {
+  expect admin().post("/families/1/months/{month}/payments", "").status() == 200
+  earliest_first =
+    List.filled_by(@entries.size, at => at).sorted_by(at => (@entries[at].day, @entries[at].from))
+  for at in earliest_first {
+    while @entries[at].is_in(month) and @can_pay_an_hour(@entries[at]) {
+      @entries[at].paid_hours += 1
+    }
+  }
+
+  @check_lines(month)
+  @check_payments(month)
+}
+
+fn Model.check_lines(self, month: Str) {
+  page = @parent.client.get("/months/{month}/lines")
+  expect page.int_at("items.size") == @entries.count(entry => entry.is_in(month))
+  for i in 0..page.int_at("items.size") {
+    entry = @entries[page.int_at("items.{i}.id") - line_id(0)]
+    is_owed = entry.status != :withdrawn and entry.from + entry.paid_hours < entry.to
+    expect page.int_at("items.{i}.paid_minutes") == entry.paid_hours * 60
+    expect page.json_at("items.{i}").contains("held_because") == is_owed
+  }
+
+  flagged = @parent.client.get("/months/{month}/flagged-lines")
+  ids = List.filled_by(flagged.int_at("items.size"), i => flagged.int_at("items.{i}.id"))
+  for at, entry in @entries {
+    claimants =
+      @entries.count(other => other.status is :unconfirmed | :confirmed and other.meets(entry))
+    is_flagged =
+      entry.status is :unconfirmed | :disputed or (entry.status == :confirmed and claimants > 1)
+    expect ids.has(line_id(at)) == (is_flagged and entry.is_in(month))
+  }
+}
+
+fn Model.check_payments(self, month: Str) {
+  page = @parent.client.get("/months/{month}/payments")
+  items = List.filled_by(page.int_at("items.size"), i => "items.{i}")
+  for at, provider in @providers {
+    own = items.filter(item => page.int_at("{item}.provider_id") == provider.id)
+    expect own.sum(item => cents_at(page, "{item}.gross")) == @earned(month, at) * 100
+  }
+
+  expect items.sum(item => cents_at(page, "{item}.contribution"))
+    == min(model_contribution(month), @earned(month, 0) + @earned(month, 1)) * 100
+}
+
+fn Model.take_step(edit self, edit rng: Rng) {
+  match rng.below(12) {
+    0..=5 => {
+      from = 10 + rng.below(9)
+      @submit(Entry {
+        child: if rng.below(4) == 0 { 1 } else { 0 },
+        provider: rng.below(2),
+        day: rng.below(dates.size),
+        from,
+        to: from + 1 + rng.below(5),
+        is_absent: rng.below(3) == 0,
+      })
+
+      if not @entries.is_empty() and rng.below(5) > 0 { @set_status(@entries.size - 1, :confirmed) }
+    }
+    6 | 7 => if not @entries.is_empty() {
+      @set_status(rng.below(@entries.size), [Status.confirmed, :disputed, :withdrawn][rng.below(3)])
+    }
+    8 => @raise_award(rng.below(2), rng.below(2))
+    else => @pay(months[rng.below(months.size)])
+  }
+}
+
+test "the lines and payments of any history are those of a plain model" (seed: u16) {
+  set_time_limit(2m)
+  with_rules(() => {
+    var rng = random.new(seed)
+    var model = set_up(edit rng)
+    for _ in 0..50 { model.take_step(edit rng) }
+    for month in months { model.pay(month) }
+  })
+}
