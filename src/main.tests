@@ -5,6 +5,7 @@ import sim
 import server/access_test { Customer }
 import server/request_search
 import server/scenarios
+import server/test_db
 import ./scenes { AwardBody, SharedChild, add_person, add_shared_child, admin, with_rules }
 
 with scenarios, Keys, KeyChecks = scenes.test_keys()
@@ -35,9 +36,14 @@ fn set_up_family(name: Str) -> Customer {
     _ = parent.client.get(path)
   }
 
+  (caseworker, stepparent) =
+    (add_person("{name}'s caseworker", :caseworker), add_person("{name}'s stepparent", :parent))
+  parents_path = "/families/{family.family_id}/parents"
+  _ = admin().put(parents_path, parents_body([parent.id, stepparent.id]))
+
   Customer {
     people: [parent.client, center.client, home.client],
-    staff: [admin()],
+    staff: [admin(), caseworker.client],
     staff_only: [
       "/accounts/*",
       "/families/*",
@@ -47,17 +53,35 @@ fn set_up_family(name: Str) -> Customer {
       "POST /children/:id/awards",
       "PUT /rules/:month",
     ],
+    refused: [
+      (
+        caseworker.client,
+        "POST PUT DELETE /accounts/* /rules/:month /confirmations /disputes /children/:id/sheets",
+      ),
+      (parent.client, "POST PUT DELETE /* except /confirmations /disputes"),
+      (center.client, "POST PUT DELETE /* except /children/:id/sheets /lines/:id"),
+    ],
+    never_changes: [
+      ([center.client], "select * from line where provider_id <> {center.id}"),
+      ([center.client], "select id from line where status = 'confirmed'"),
+      (
+        [parent.client],
+        "select id, child_id, provider_id, date, start_minute, end_minute, kind from line",
+      ),
+    ],
+    leavers: [
+      (stepparent.client, admin().new_request("PUT", parents_path, parents_body([parent.id]))),
+    ],
   }
 }
 
+fn parents_body(ids: [Int]) -> Text { json.object().put("parent_ids", ids).finish() }
+
 fn do_office_work(name: Str, family: SharedChild) {
   _ = admin().put("/rules/2027-06", scenes.usual_rules)
-  for role in [Role.caseworker, Role.admin] {
-    _ = admin().delete("/accounts/{add_person("{name}'s {role}", role).id}/token")
-  }
+  _ = admin().delete("/accounts/{add_person("{name}'s admin", :admin).id}/token")
 
   path = "/families/{family.family_id}"
-  _ = admin().put("{path}/parents", json.object().put("parent_ids", [family.parent.id]).finish())
   _ = admin().put("{path}/contributions/2027-03", `{"amount":40}`)
   _ = admin().get("{path}/months/2027-02")
 
@@ -70,7 +94,19 @@ fn do_office_work(name: Str, family: SharedChild) {
 
 test "each route keeps families and their providers apart" {
   set_time_limit(10m)
-  access_test.run(with_rules, set_up_family, [:shared("GET /rules/:month")])
+  access_test.run(
+    with_rules,
+    set_up_family,
+    [
+      :shared("GET /rules/:month"),
+
+      // A parent who has left gets these with no items, which access.tests checks.
+      :outlives_removal("GET /months/:month/lines"),
+      :outlives_removal("GET /months/:month/flagged-lines"),
+      :outlives_removal("GET /months/:month/payments"),
+    ],
+    read_rows: test_db.rows,
+  )
 }
 
 test "no sequence of requests panics or breaks one of the database's rules" (
