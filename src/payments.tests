@@ -129,3 +129,44 @@ test "a provider is told why a line was cut short, until the rest is paid" {
     expect saved_payments() == ["center 30.00 0.00", "center 20.00 0.00"]
   })
 }
+
+test "a change that races a payment comes wholly before it, or is refused" {
+  with_rules(() => {
+    lee = add_shared_child("lee", contribution: 10)
+    lee.attend(lee.center, ["2027-02-01 08:00-14:00"])
+    (change, if_made) = each(
+      (Change.dispute, ""),
+      (Change.withdraw, ""),
+      (Change.lower_award, "center 30.00 10.00"),
+      (Change.raise_rate, "center 60.00 10.00"),
+      (Change.raise_contribution, "center 50.00 15.00"),
+    )
+
+    // A payment takes under 150 ms here, so the change begins at each stage of it, and after it.
+    head_start = 20ms * each(0..=10)
+    statuses = tasks.map_index(2, i => {
+      if i == 0 { return lee.pay("2027-02").status() }
+      scenarios.wait(head_start)
+      change.send(lee).status()
+    })
+
+    if statuses == [200, 204] {
+      expect saved_payments().join(", ") == if_made
+    } else {
+      expect statuses == [200, 409] and saved_payments() == ["center 50.00 10.00"]
+    }
+  })
+}
+
+type Change = dispute | withdraw | lower_award | raise_rate | raise_contribution
+
+fn Change.send(self, lee: scenes.SharedChild) -> scenarios.Reply {
+  match self {
+    :dispute => lee.parent.dispute([1])
+    :withdraw => lee.center.client.delete("/lines/1")
+    :lower_award =>
+      scenes.AwardBody { provider_ids: [lee.center.id], weekly_hours: 1 }.replace(lee.award_id)
+    :raise_rate => scenes.admin().put("/rules/2027-02", scenes.usual_rules.replace("50", "60"))
+    :raise_contribution => scenes.admin().put("/families/1/contributions/2027-02", `{"amount":15}`)
+  }
+}
