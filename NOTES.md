@@ -11,6 +11,11 @@
   office has to recover it outside the service.
 - **What identifies a child?** Here it's the caseworker's record. A child who is entered twice is
   treated as two children.
+- **How much may a provider work out about a child's other providers?** Here they're never shown
+  the others' lines or payments, but sharing an award tells them something. They can find the times
+  of another's line by submitting lines and seeing which overlap. A hold tells them that the hours or
+  absences have run out, and their share of the contribution and their payment's id hint at what the
+  others earned. Ids count up, so anyone can also tell roughly how many records the office has.
 
 ## Rules that must always hold
 1. Two providers are never paid for the same minute of my child's care, and nobody is paid twice.

@@ -79,21 +79,44 @@ write that repeats an `Idempotency-Key` header gets the first reply, unless it m
 
 ## What's proved, and what isn't
 
-These are **proved** of the calculation, for whatever awards, lines and earlier payments it's given:
-- No minute of a child's care is allotted twice, to one provider or to two.
-- Each minute that's allotted is on a confirmed line, from a provider whom an award approves that day.
-- It never takes the child's week past that award's hours, or the year past its absences, counting
-  all providers together.
-- The decision on a line only holds it, or cuts it short, for a reason that's true.
-- A date is a full day exactly when it reaches the office's minutes. A date that's paid in pieces
-  earns what it would have earned at once.
+These are **proved** of the payments and holds that are worked out for a family's month (`settle`),
+whatever its awards, lines, rules and earlier payments:
+- No minute of a child's care is paid twice, to one provider or to two.
+- Each minute that's paid is on a confirmed line. It's paid to that line's provider, whom an award
+  approves on that date.
+- They never take a child's week past the award's hours, or the year past its absences, counting all
+  providers together. If a week or a year has several awards, that's the largest of them. That each
+  line also fits its own award is proved one step earlier, of `allot`.
+- Every line that isn't withdrawn is paid in full or held, and the reason for each hold is true.
+- A provider gets one payment, which is the sum of its days. It has one day for each child and date.
+- A date is a full day exactly when it reaches the office's minutes, and earns the office's rate for
+  that kind of day and provider. If it's paid in pieces, they come to that rate.
 - What's left of the month's contribution is deducted to the cent, as far as the earnings go, and no
   provider's share is negative or more than they earned.
+- A `proportional` share is less than a cent from the exact one. Under `largest_first`, a provider
+  bears nothing until all who earned more, or as much with an older account, have given up theirs.
 
-Loading those records, grouping minutes into days and payments, choosing the rate and saving the
-result are only tested. So **the database checks** each payment again before it commits: no minute
-twice, only confirmed and approved time, no week or year above the largest award that paid in it,
-and one contribution a month.
+**The proofs stop there.** They don't cover loading the right records, saving the result, or who
+gets the last hours or absences when there aren't enough. They're about a calculation that returns,
+and don't rule out a panic, which pays nothing.
 
-**Only tested:** that every payable line gets paid (against a minute-by-minute model), the list of
-flagged lines, who may see and change what, simultaneous requests, and crashes during a run.
+**Checked at run time,** before each calculation: no provider, child or child's line is loaded twice,
+no approved provider is missing, and a child's awards don't overlap.
+
+**Checked by the database** before each commit, whichever program writes to it:
+- No minute is paid twice, and only confirmed and approved time is paid.
+- No week or year is above the largest award that paid in it.
+- A day's minutes are those paid on its provider's lines, and its kind and amount follow the rules in
+  force. It's in a payment for its own family and month, and a payment is the sum of its days.
+- The contribution is deducted once a month.
+- A payment, its days and its minutes can't be changed, and a paid line stays confirmed.
+
+**Only tested:**
+- Loading and saving, that the earliest care is paid first, and the list of flagged lines. Random
+  histories of requests are compared with a plain model.
+- Who may see and change what. Every route is tried as other families, as each role, and as a parent
+  who has left. Replies to another family, and to the child's other provider, are compared between
+  two worlds whose private records differ. NOTES.md says what can still be inferred.
+- That a paid month's rules and contribution can't be changed.
+- That no request panics or breaks a database rule, by a search with 128 seeds.
+- Simultaneous requests, and a sample of the crashes and faults that can happen during a run.
