@@ -1,7 +1,7 @@
 import keys { KeyChecks }
 import tasks
 import server/scenarios
-import ./scenes { add_shared_child, saved_payments, with_rules, with_server }
+import ./scenes { AwardBody, add_shared_child, saved_payments, with_rules, with_server }
 
 with scenarios, Keys, KeyChecks = scenes.test_keys()
 
@@ -48,6 +48,36 @@ test "the year's two absences are shared across months and providers" {
     lee.attend(lee.home, ["2026-06-15 12:00-17:00 absent", "2027-01-01 12:00-13:00 absent"])
     for month in ["2026-01", "2026-12", "2026-06", "2027-01"] { _ = lee.pay(month) }
     expect saved_payments() == ["center 30.00 0.00", "center 30.00 0.00", "home 20.00 0.00"]
+  })
+}
+
+test "care under an old award is paid, even if its larger renewal was paid first" {
+  with_rules(() => {
+    lee = add_shared_child("lee")
+    first = AwardBody { provider_ids: [lee.center.id], last_day: "2026-06-30", weekly_hours: 20 }
+    renewal = AwardBody {
+      provider_ids: [lee.center.id],
+      first_day: "2026-07-01",
+      weekly_hours: 45,
+      paid_absences: 10,
+    }
+
+    expect first.replace(lee.award_id).status() == 204
+    expect renewal.add_for(lee.child_id).status() == 201
+
+    // July has more hours in the week of June 30, and the year more absences, than June allows.
+    lee.attend(lee.center, [
+      "2026-06-01 08:00-16:00 absent",
+      "2026-06-30 08:00-16:00",
+      "2026-07-01 08:00-16:00",
+      "2026-07-02 08:00-16:00",
+      "2026-07-03 08:00-16:00",
+      "2026-07-20 08:00-16:00 absent",
+      "2026-07-21 08:00-16:00 absent",
+    ])
+
+    for month in ["2026-07", "2026-06"] { _ = lee.pay(month) }
+    expect saved_payments() == ["center 250.00 0.00", "center 100.00 0.00"]
   })
 }
 
@@ -122,7 +152,7 @@ test "a provider is told why a line was cut short, until the rest is paid" {
     expect cut.int_at("items.0.paid_minutes") == 240
     expect cut.text_at("items.0.held_because") == "over_weekly_hours"
 
-    _ = scenes.AwardBody { provider_ids: [lee.center.id], weekly_hours: 6 }.replace(lee.award_id)
+    _ = AwardBody { provider_ids: [lee.center.id], weekly_hours: 6 }.replace(lee.award_id)
     _ = lee.pay("2027-02")
     whole = lee.center.client.get("/months/2027-02/lines")
     expect whole.int_at("items.0.paid_minutes") == 360 and not whole.contains("held_because")
@@ -165,7 +195,7 @@ fn Change.send(self, lee: scenes.SharedChild) -> scenarios.Reply {
     :dispute => lee.parent.dispute([1])
     :withdraw => lee.center.client.delete("/lines/1")
     :lower_award =>
-      scenes.AwardBody { provider_ids: [lee.center.id], weekly_hours: 1 }.replace(lee.award_id)
+      AwardBody { provider_ids: [lee.center.id], weekly_hours: 1 }.replace(lee.award_id)
     :raise_rate => scenes.admin().put("/rules/2027-02", scenes.usual_rules.replace("50", "60"))
     :raise_contribution => scenes.admin().put("/families/1/contributions/2027-02", `{"amount":15}`)
   }
