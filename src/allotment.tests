@@ -199,3 +199,73 @@ test "over several payments, the minutes that are paid are those of a plain mode
     }
   }
 }
+
+// ## Late lines
+// Three awards share one week, and their limits may rise or fall.
+
+data Limits { hours: Few, absences: Few }
+type Weekday = Int where 0 <= it <= 6
+data Visit { day: Weekday, kind: LineKind }
+type Visits = List<Visit> where it.size <= 24
+
+fn february(day: Int) -> Date { Date { year: 2027, month: 2, day } }
+
+fn successive_awards(limits: [Limits; 3]) -> List<Award> {
+  List.filled_by(3, i => Award {
+    ..award_of(limits[i].hours, limits[i].absences),
+    id: i,
+    first_day: february([1, 3, 5][i]),
+    last_day: february([2, 4, 7][i]),
+  })
+}
+
+// Each is an hour that no other overlaps.
+fn lines_of(visits: Visits) -> List<Line> {
+  List.filled_by(visits.size, id => Line {
+    id,
+    provider_id: 1,
+    date: february(visits[id].day + 1),
+    start_minute: id * 60,
+    end_minute: id * 60 + 60,
+    kind: visits[id].kind,
+    status: :confirmed,
+  })
+}
+
+fn pay_one_by_one(awards: [Award], lines: [Line]) -> List<Span> {
+  var paid = List<Span>()
+  for line in lines { _ = allot(edit paid, awards, [line]) }
+  paid
+}
+
+test "care that would all be paid on time is all paid, in whatever order it comes" (
+  limits: [Limits; 3],
+  visits: Visits,
+) {
+  (awards, lines) = (successive_awards(limits), lines_of(visits))
+  on_time = pay_one_by_one(awards, lines.sorted_by(line => line.date))
+  payable = lines.filter(line => on_time.any(span => span.line_id == line.id))
+  expect pay_one_by_one(awards, payable).sorted_by(span => span.date) == on_time
+}
+
+test "in whatever order care comes, none of it is paid out of a later award" (
+  limits: [Limits; 3],
+  visits: Visits,
+) {
+  awards = successive_awards(limits)
+  paid = pay_one_by_one(awards, lines_of(visits))
+  for at, award in awards {
+    (own, so_far) = (
+      paid.filter(span => span.award_id == award.id),
+      paid.filter(span => span.date <= award.last_day),
+    )
+
+    expect is_within(own, [award]) and is_within(so_far, awards[..at + 1])
+  }
+}
+
+fn is_within(paid: [Span], awards: [Award]) -> Bool {
+  absences = Set.of(paid.filter(span => span.kind == :absent).map(span => span.date))
+  awards.any(award => paid.sum(span => span.minutes()) <= award.weekly_minutes)
+    and awards.any(award => absences.size <= award.paid_absences)
+}

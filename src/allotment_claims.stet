@@ -33,6 +33,52 @@ spec fn absent_dates(paid: [Span], year: Int) -> [Date] {
 
 spec fn absences_paid(paid: [Span], year: Int) -> Int { absent_dates(paid, year).size }
 
+// The running totals of a date's week and year, at the end of that date.
+spec fn minutes_through(paid: [Span], date: Date) -> Int {
+  paid.sum(span => if week_number(span.date) == week_number(date) and span.date <= date {
+    span.end_minute - span.start_minute
+  } else {
+    0
+  })
+}
+
+spec fn absences_through(paid: [Span], date: Date) -> Int {
+  absent_dates(paid, date.year).count(each => each <= date)
+}
+
+// Neither `own` nor a later award that covers `date` allows that many minutes in a week.
+spec fn is_over_hours(minutes: Int, date: Date, own: Award, awards: [Award]) -> Bool {
+  minutes > own.weekly_minutes and every award in awards {
+    if own.last_day < award.first_day <= date <= award.last_day { minutes > award.weekly_minutes }
+  }
+}
+
+spec fn is_over_absences(count: Int, date: Date, own: Award, awards: [Award]) -> Bool {
+  count > own.paid_absences and every award in awards {
+    if own.last_day < award.first_day <= date <= award.last_day { count > award.paid_absences }
+  }
+}
+
+// Paying more minutes on `date` keeps the week's running total within the award, on that date and
+// on each later one that's been paid.
+spec fn has_hours_for(more: Int, date: Date, own: Award, paid: [Span], awards: [Award]) -> Bool {
+  not is_over_hours(minutes_through(paid, date) + more, date, own, awards) and every later in paid {
+    if later.date > date and week_number(later.date) == week_number(date) {
+      not is_over_hours(minutes_through(paid, later.date) + more, later.date, own, awards)
+    }
+  }
+}
+
+// The same for an absence and its year. A date that has spent one needs no other.
+spec fn has_allowance_for(date: Date, own: Award, paid: [Span], awards: [Award]) -> Bool {
+  spent = absent_dates(paid, date.year)
+  spent.has(date) or every day in spent + [date] {
+    if day >= date {
+      not is_over_absences(absences_through(paid, day) + 1, day, own, awards)
+    }
+  }
+}
+
 spec fn covers(award: Award, span: Span) -> Bool {
   award.id == span.award_id
     and award.first_day <= span.date <= award.last_day
@@ -108,8 +154,7 @@ spec fn is_approved_by(line: Line, award: Award) -> Bool {
 
 spec fn is_week_full(line: Line, paid: [Span], awards: [Award]) -> Bool {
   any award in awards {
-    is_approved_by(line, award)
-      and minutes_paid(paid, week_number(line.date)) >= award.weekly_minutes
+    is_approved_by(line, award) and not has_hours_for(1, line.date, award, paid, awards)
   }
 }
 
@@ -141,9 +186,8 @@ spec fn is_some_of_rest_paid(line: Line, paid: [Span]) -> Bool {
 }
 
 spec fn needs_absence_over_allowance(line: Line, paid: [Span], awards: [Award]) -> Bool {
-  spent = absent_dates(paid, line.date.year)
-  line.kind == :absent and not spent.has(line.date) and any award in awards {
-    is_approved_by(line, award) and spent.size >= award.paid_absences
+  line.kind == :absent and any award in awards {
+    is_approved_by(line, award) and not has_allowance_for(line.date, award, paid, awards)
   }
 }
 

@@ -134,18 +134,30 @@ fn Model.raise_award(edit self, child: Int, award: Int) {
   @terms[child][award] = raised
 }
 
+// `used` has an award's number for each hour or absence that's been paid. The first award counts
+// only its own, and the second counts both.
+fn has_room(award: Int, limits: [Int], used: [Int]) -> Bool {
+  if award == 1 { return used.size < limits[1] }
+  used.count(each => each == 0) < limits[0] and used.size < max(limits[0], limits[1])
+}
+
 fn Model.can_pay_an_hour(self, entry: Entry) -> Bool {
   date = dates[entry.day]
-  terms = @terms[entry.child][date.award]
+  terms = @terms[entry.child]
   paid = @entries.filter(each => each.child == entry.child and each.paid_hours > 0)
+  hours = paid
+    .filter(each => dates[each.day].week == date.week)
+    .flat_map(each => List.filled(each.paid_hours, dates[each.day].award))
   absent_days =
     Set.of(paid.filter(each => each.is_absent and each.is_in(date.text[..4])).map(each => each.day))
+  absences = absent_days.map(day => dates[day].award)
   entry.status == :confirmed
     and entry.from + entry.paid_hours < entry.to
     and @entries.count(other => other.status == :confirmed and other.meets(entry)) == 1
-    and paid.filter(each => dates[each.day].week == date.week).sum(each => each.paid_hours)
-      < terms.hours
-    and (not entry.is_absent or absent_days.has(entry.day) or absent_days.size < terms.absences)
+    and has_room(date.award, terms.map(each => each.hours), hours)
+    and (not entry.is_absent
+      or absent_days.has(entry.day)
+      or has_room(date.award, terms.map(each => each.absences), absences))
 }
 
 fn Model.earned(self, month: Str, provider: Int) -> Int {
