@@ -45,6 +45,9 @@
 - A child has one award on any date. A new award doesn't bring back the hours or absences that were
   spent earlier in its week or year. To approve a provider from a later date, end the award and add
   another.
+- A late line isn't charged for care that a later award has paid. It's paid if, on its own date and
+  each later one that's been paid, the week's or year's running total stays within its own award or
+  that date's, whichever is larger.
 - Once an award has paid for anything, its hours and absences can't be lowered, and it has to keep
   the dates and providers that were paid.
 - The contribution is the family's, and not each child's. It's divided among the providers in the

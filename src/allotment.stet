@@ -59,7 +59,7 @@ pub data Held is Json { line_id: Int, reason: Hold }
 
 // Adds a span to `paid` for each line that can be paid, in the order of `lines`, and returns those
 // that aren't paid in full. `paid` has to have all that's been paid in the lines' weeks, and the
-// absences of their year.
+// absences of their year. `awards` has to have the awards that paid those too.
 pub fn allot(edit paid: List<Span>, awards: [Award], lines: [Line]) -> List<Held> {
   claim paid.size >= (old paid).size and paid[..(old paid).size] == old paid
   claim every i in (old paid).size..paid.size { is_claimed(paid[i], lines) }
@@ -96,6 +96,7 @@ pub fn allot(edit paid: List<Span>, awards: [Award], lines: [Line]) -> List<Held
       :nothing_owed => {}
       :hold(reason) => held.push(Held { line_id: line.id, reason })
       :pay(span) => {
+        proof totals_stay_within(paid, span, awards)
         paid.push(span)
         if span.end_minute < line.end_minute {
           held.push(Held { line_id: line.id, reason: :over_weekly_hours })
@@ -136,14 +137,14 @@ fn decide(line: Line, paid: [Span], awards: [Award], lines: [Line]) -> Decision 
 
   award = awards.first_where(each => each.approves(line)) else return :hold(:not_approved)
   if is_contested(line, lines) or is_taken(line, start, paid) { return :hold(:overlapping) }
-  if line.kind == :absent and not has_absence_for(line.date, award, paid) {
+  if line.kind == :absent and not has_absence_for(line.date, award, paid, awards) {
     return :hold(:no_absences_left)
   }
 
-  left = award.weekly_minutes - minutes_in_week(paid, calendar.week_of(line.date))
+  left = minutes_left(line.date, award, paid, awards)
   if left <= 0 { return :hold(:over_weekly_hours) }
 
-  :pay(Span {
+  span = Span {
     line_id: line.id,
     award_id: award.id,
     provider_id: line.provider_id,
@@ -151,7 +152,10 @@ fn decide(line: Line, paid: [Span], awards: [Award], lines: [Line]) -> Decision 
     start_minute: start,
     end_minute: min(line.end_minute, start + left),
     kind: line.kind,
-  })
+  }
+
+  proof hours_are_used(paid, span, award, awards)
+  :pay(span)
 }
 
 fn Award.approves(self, line: Line) -> Bool {
@@ -177,27 +181,93 @@ fn is_taken(line: Line, start: Int, paid: [Span]) -> Bool {
   )
 }
 
-// A date spends one absence, however many providers the child missed on it.
-fn has_absence_for(date: Date, award: Award, paid: [Span]) -> Bool {
-  claim result
-    == (absent_dates(paid, date.year).has(date)
-      or absences_paid(paid, date.year) < award.paid_absences)
+// ## What's left of an award
+// A line adds to the running total of its week or year, from its own date on. Later dates may have
+// been paid already, under a larger award. So on each of those, the total has to stay within the
+// line's award or that date's, whichever allows more.
 
-  var spent = Set<Date>()
-  for at, span in paid {
-    invariant spent.size == absences_paid(paid[..at], date.year)
-    invariant every day: Date {
-      spent.has(day) == absent_dates(paid[..at], date.year).has(day)
-    }
-
-    if span.kind == :absent and span.date.year == date.year { spent.add(span.date) }
-  }
-
-  spent.has(date) or spent.size < award.paid_absences
+fn Award.is_after(self, own: Award, on: Date) -> Bool {
+  own.last_day < @first_day <= on <= @last_day
 }
 
-fn minutes_in_week(paid: [Span], week: Int) -> Int {
-  claim result == minutes_paid(paid, week)
+// A date spends one absence, however many providers the child missed on it.
+fn has_absence_for(date: Date, own: Award, paid: [Span], awards: [Award]) -> Bool {
+  claim result == has_allowance_for(date, own, paid, awards)
 
-  paid.sum(span => if calendar.week_of(span.date) == week { span.minutes() } else { 0 })
+  var spent = List<Date>()
+  for at, span in paid {
+    invariant spent == absent_dates(paid[..at], date.year)
+
+    if span.kind == :absent and span.date.year == date.year { spent.push_unique(span.date) }
+  }
+
+  spent.has(date) or (spent + [date]).all(day => {
+    used = spent.count(each => each <= day)
+    day < date
+      or used < own.paid_absences
+      or awards.any(award => award.is_after(own, day) and used < award.paid_absences)
+  })
+}
+
+fn minutes_left(date: Date, own: Award, paid: [Span], awards: [Award]) -> Int {
+  claim every more: Int {
+    has_hours_for(more, date, own, paid, awards) == (more <= result)
+  }
+
+  week = calendar.week_of(date)
+  in_week = paid.filter(span => calendar.week_of(span.date) == week)
+  days = Set.of(in_week.map(span => span.date)).keys()
+  proof week_is_enough(paid, week)
+  prove every day in days {
+    week_number(day) == week and any span in paid { span.date == day }
+  }
+
+  prove every span in in_week { days.has(span.date) }
+  prove every span in paid {
+    if week_number(span.date) == week { in_week.has(span) }
+  }
+
+  prove every span in paid {
+    if week_number(span.date) == week { days.has(span.date) }
+  }
+
+  var left = weekly_limit(date, own, awards) - minutes_up_to(date, in_week)
+  for at, day in days {
+    invariant every more: Int {
+      (more <= left)
+        == (fits_hours(more, date, own, paid, awards) and every i in 0..at {
+          if days[i] > date { fits_hours(more, days[i], own, paid, awards) }
+        })
+    }
+
+    if day > date {
+      left = min(left, weekly_limit(day, own, awards) - minutes_up_to(day, in_week))
+    }
+  }
+
+  left
+}
+
+fn weekly_limit(day: Date, own: Award, awards: [Award]) -> Int {
+  claim every minutes: Int {
+    is_over_hours(minutes, day, own, awards) == (minutes > result)
+  }
+
+  var limit = own.weekly_minutes
+  for at, award in awards {
+    invariant every minutes: Int {
+      is_over_hours(minutes, day, own, awards[..at]) == (minutes > limit)
+    }
+
+    if award.is_after(own, day) { limit = max(limit, award.weekly_minutes) }
+  }
+
+  limit
+}
+
+fn minutes_up_to(day: Date, spans: [Span]) -> Int {
+  claim result
+    == spans.sum(span => if span.date <= day { span.end_minute - span.start_minute } else { 0 })
+
+  spans.sum(span => if span.date <= day { span.minutes() } else { 0 })
 }

@@ -59,12 +59,16 @@ spec fn is_over_absences(count: Int, date: Date, own: Award, awards: [Award]) ->
   }
 }
 
+spec fn fits_hours(more: Int, date: Date, own: Award, paid: [Span], awards: [Award]) -> Bool {
+  not is_over_hours(minutes_through(paid, date) + more, date, own, awards)
+}
+
 // Paying more minutes on `date` keeps the week's running total within the award, on that date and
 // on each later one that's been paid.
 spec fn has_hours_for(more: Int, date: Date, own: Award, paid: [Span], awards: [Award]) -> Bool {
-  not is_over_hours(minutes_through(paid, date) + more, date, own, awards) and every later in paid {
+  fits_hours(more, date, own, paid, awards) and every later in paid {
     if later.date > date and week_number(later.date) == week_number(date) {
-      not is_over_hours(minutes_through(paid, later.date) + more, later.date, own, awards)
+      fits_hours(more, later.date, own, paid, awards)
     }
   }
 }
@@ -102,9 +106,8 @@ spec fn is_claimed(span: Span, lines: [Line]) -> Bool {
 spec fn fits_award(earlier: [Span], span: Span, awards: [Award]) -> Bool {
   any award in awards {
     covers(award, span)
-      and minutes_paid(earlier + [span], week_number(span.date)) <= award.weekly_minutes
-      and absences_paid(earlier + [span], span.date.year)
-        <= max(award.paid_absences, absences_paid(earlier, span.date.year))
+      and has_hours_for(span.end_minute - span.start_minute, span.date, award, earlier, awards)
+      and (span.kind != :absent or has_allowance_for(span.date, award, earlier, awards))
   }
 }
 

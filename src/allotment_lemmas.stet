@@ -16,6 +16,118 @@ proof fn cause_remains(
   require is_cause(hold, line, paid, awards, lines)
 
   claim is_cause(hold, line, paid + [span], awards, lines)
+
+  totals_only_grow(paid, span)
+  prove every own in awards {
+    if has_hours_for(1, line.date, own, paid + [span], awards) {
+      has_hours_for(1, line.date, own, paid, awards)
+    }
+  }
+
+  prove every own in awards {
+    if is_approved_by(line, own) and not has_allowance_for(line.date, own, paid, awards) {
+      not has_allowance_for(line.date, own, paid + [span], awards)
+    }
+  } by {
+    prove if is_approved_by(line, own) and span.kind == :absent and span.date == line.date {
+      has_allowance_for(line.date, own, paid, awards)
+    }
+  }
+}
+
+proof fn hours_are_used(paid: [Span], span: Span, own: Award, awards: [Award]) {
+  spec minutes = span.end_minute - span.start_minute
+  claim if has_hours_for(1, span.date, own, paid + [span], awards) {
+    has_hours_for(minutes + 1, span.date, own, paid, awards)
+  }
+
+  prove every day: Date {
+    if day >= span.date and week_number(day) == week_number(span.date) {
+      minutes_through(paid + [span], day) == minutes_through(paid, day) + minutes
+    }
+  }
+}
+
+proof fn totals_only_grow(paid: [Span], span: Span) {
+  claim every day: Date {
+    minutes_through(paid + [span], day) >= minutes_through(paid, day)
+  }
+
+  claim every day: Date {
+    absences_through(paid + [span], day) >= absences_through(paid, day)
+  }
+}
+
+// A week's or a year's total is its running total on the last date that's been paid.
+proof fn totals_stay_within(paid: [Span], span: Span, awards: [Award]) {
+  require fits_award(paid, span, awards)
+  claim keeps_weekly_hours(paid, paid + [span], awards) by { week_stays_within(paid, span, awards) }
+  claim keeps_absences(paid, paid + [span], awards) by { year_stays_within(paid, span, awards) }
+}
+
+proof fn week_stays_within(paid: [Span], span: Span, awards: [Award]) {
+  require fits_award(paid, span, awards)
+
+  spec week = week_number(span.date)
+  claim any award in awards {
+    week_number(award.first_day) <= week <= week_number(award.last_day)
+      and minutes_paid(paid + [span], week) <= award.weekly_minutes
+  }
+
+  spec dates = paid.map(each => each.date).filter(date => week_number(date) == week)
+  spec last = latest(span.date, dates)
+  prove week_number(last) == week
+  prove every each in paid {
+    if week_number(each.date) == week { each.date <= last }
+  }
+
+  prove last == span.date or any each in paid { each.date == last }
+  prove minutes_through(paid, last) == minutes_paid(paid, week)
+  prove any own in awards {
+    covers(own, span) and fits_hours(span.end_minute - span.start_minute, last, own, paid, awards)
+  }
+}
+
+proof fn year_stays_within(paid: [Span], span: Span, awards: [Award]) {
+  require fits_award(paid, span, awards)
+
+  spec year = span.date.year
+  claim absences_paid(paid + [span], year) == absences_paid(paid, year) or any award in awards {
+    award.first_day.year <= year <= award.last_day.year
+      and absences_paid(paid + [span], year) <= award.paid_absences
+  }
+
+  spec spent = absent_dates(paid, year)
+  spec last = latest(span.date, spent)
+  absent_dates_are_listed_once(paid, year)
+  prove last.year == year
+  prove absences_through(paid, last) == spent.size
+  prove (spent + [span.date]).has(last)
+  prove if span.kind == :absent and not spent.has(span.date) {
+    any own in awards {
+      covers(own, span) and not is_over_absences(spent.size + 1, last, own, awards)
+    }
+  }
+}
+
+spec fn latest(first: Date, others: [Date]) -> Date {
+  claim result >= first and every other in others { result >= other }
+  claim result == first or others.has(result)
+
+  last = others.last() else return first
+  before = latest(first, others[..others.size - 1])
+  if last > before { last } else { before }
+}
+
+proof fn week_is_enough(paid: [Span], week: Int) {
+  claim every day: Date {
+    if week_number(day) == week {
+      minutes_through(paid, day)
+        == paid
+          .filter(span => calendar.week_of(span.date) == week)
+          .sum(span => if span.date <= day { span.end_minute - span.start_minute } else { 0 })
+    }
+  }
 }
 
 // The rules hold of the new spans in any order.
@@ -36,6 +148,25 @@ pub proof fn order_is_ignored(
   totals_ignore_order(before + a, before + b)
   absences_ignore_order(before + a, before + b)
   permutation_has_same_items(before + a, before + b)
+  room_ignores_order(before + a, before + b, awards)
+}
+
+proof fn room_ignores_order(a: [Span], b: [Span], awards: [Award]) {
+  require is_permutation(a, b)
+  claim every date: Date, own: Award {
+    has_hours_for(1, date, own, a, awards) == has_hours_for(1, date, own, b, awards)
+  } by {
+    permutation_has_same_items(a, b)
+    prove every day: Date { minutes_through(a, day) == minutes_through(b, day) }
+  }
+
+  claim every date: Date, own: Award {
+    has_allowance_for(date, own, a, awards) == has_allowance_for(date, own, b, awards)
+  } by {
+    absences_ignore_order(a, b)
+    permutation_has_same_items(absent_dates(a, date.year), absent_dates(b, date.year))
+    prove every day: Date { absences_through(a, day) == absences_through(b, day) }
+  }
 }
 
 proof fn totals_ignore_order(a: [Span], b: [Span]) {

@@ -60,10 +60,12 @@ pub fn load(office: Office, edit tx: Tx, family_id: Int, month: Month) -> Family
 
 fn load_child(office: Office, edit tx: Tx, id: Int, month: Month) -> Child {
   (first, last) = (month.first_day(), month.last_day())
+
+  // Other months' awards say how much their dates of the same week and year may have.
   awards = tx.all<Award>("""
     select id, first_day, last_day, (weekly_hours * 60)::int as weekly_minutes, paid_absences,
       array(select provider_id from {office.approvals()} where award_id = award.id) as provider_ids
-    from {office.awards()} where child_id = {id} and first_day <= {last} and {first} <= last_day
+    from {office.awards()} where child_id = {id}
     """)
 
   // When the hours or the absences run out, it's the later care that goes unpaid.
