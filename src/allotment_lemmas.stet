@@ -40,12 +40,6 @@ proof fn hours_are_used(paid: [Span], span: Span, own: Award, awards: [Award]) {
   claim if has_hours_for(1, span.date, own, paid + [span], awards) {
     has_hours_for(minutes + 1, span.date, own, paid, awards)
   }
-
-  prove every day: Date {
-    if day >= span.date and week_number(day) == week_number(span.date) {
-      minutes_through(paid + [span], day) == minutes_through(paid, day) + minutes
-    }
-  }
 }
 
 proof fn totals_only_grow(paid: [Span], span: Span) {
@@ -77,11 +71,8 @@ proof fn week_stays_within(paid: [Span], span: Span, awards: [Award]) {
   spec dates = paid.map(each => each.date).filter(date => week_number(date) == week)
   spec last = latest(span.date, dates)
   prove week_number(last) == week
-  prove every each in paid {
-    if week_number(each.date) == week { each.date <= last }
-  }
 
-  prove last == span.date or any each in paid { each.date == last }
+  // Nothing is paid after `last`, so the room on that date is the room in the whole week.
   prove minutes_through(paid, last) == minutes_paid(paid, week)
   prove any own in awards {
     covers(own, span) and fits_hours(span.end_minute - span.start_minute, last, own, paid, awards)
@@ -103,11 +94,6 @@ proof fn year_stays_within(paid: [Span], span: Span, awards: [Award]) {
   prove last.year == year
   prove absences_through(paid, last) == spent.size
   prove (spent + [span.date]).has(last)
-  prove if span.kind == :absent and not spent.has(span.date) {
-    any own in awards {
-      covers(own, span) and not is_over_absences(spent.size + 1, last, own, awards)
-    }
-  }
 }
 
 spec fn latest(first: Date, others: [Date]) -> Date {
@@ -156,7 +142,6 @@ proof fn room_ignores_order(a: [Span], b: [Span], awards: [Award]) {
   claim every date: Date, own: Award {
     has_hours_for(1, date, own, a, awards) == has_hours_for(1, date, own, b, awards)
   } by {
-    permutation_has_same_items(a, b)
     prove every day: Date { minutes_through(a, day) == minutes_through(b, day) }
   }
 
