@@ -25,3 +25,20 @@ test "only an admin sets rules, and they have to make sense" {
     }
   })
 }
+
+test "a month that had no rules can be given some and paid, after a later one has been" {
+  with_server(() => {
+    lee = scenes.add_shared_child("lee", contribution: 10)
+    lee.attend(lee.center, ["2027-01-04 08:00-12:00", "2027-02-01 08:00-12:00"])
+    contributions = "/families/{lee.family_id}/contributions"
+    expect admin().put("/rules/2027-02", usual_rules).status() == 204
+    expect admin().put("{contributions}/2027-02", `{"amount":15}`).status() == 204
+    _ = lee.pay("2027-02")
+
+    expect lee.pay("2027-01").text_at("code") == "no_rules"
+    expect admin().put("/rules/2027-01", usual_rules.replace("20", "25")).status() == 204
+    expect admin().put("{contributions}/2027-01", `{"amount":5}`).status() == 204
+    _ = lee.pay("2027-01")
+    expect scenes.saved_payments() == ["center 30.00 15.00", "center 30.00 5.00"]
+  })
+}
