@@ -42,3 +42,54 @@ test "a month that had no rules can be given some and paid, after a later one ha
     expect scenes.saved_payments() == ["center 30.00 15.00", "center 30.00 5.00"]
   })
 }
+
+// ## Terms that are set out of order
+// A family's contribution applies from a month on just as the rules do, so this tries both.
+
+// Each value is the home's rate for a part day. The contribution is a dollar less.
+data Terms { by_month: Map<Int, Int> = Map(), paid: Set<Int> = Set() }
+
+fn Terms.in_force(self, month: Int) -> Int? {
+  @by_month.get(try @by_month.keys().filter(from => from <= month).max())
+}
+
+// The change has to be made, unless a month that's been paid would then have other terms.
+fn Terms.set(edit self, month: Int, rate: Int) {
+  var after = copy self
+  after.by_month[month] = rate
+  is_harmless = @paid.all(each => after.in_force(each) == @in_force(each))
+  for reply in [
+    admin().put("/rules/2026-0{month}", usual_rules.replace("20", "{rate}")),
+    admin().put("/families/1/contributions/2026-0{month}", "\{\"amount\":{rate - 1}}"),
+  ] {
+    expect reply.status() == if is_harmless { 204 } else { 409 }
+  }
+
+  if is_harmless { self = after }
+}
+
+fn Terms.pay(edit self, month: Int) {
+  rate = @in_force(month) else return
+  expect admin().post("/families/1/months/2026-0{month}/payments", "").status() == 200
+  @paid.add(month)
+  payments = admin().get("/months/2026-0{month}/payments")
+  expect payments.text_at("items.0.gross") == "{rate}.00"
+  expect payments.text_at("items.0.contribution") == "{rate - 1}.00"
+}
+
+test "every month can be paid, and only a change to a paid month's terms is refused" {
+  set_time_limit(5m)
+  with_server(() => {
+    lee = scenes.add_shared_child("lee")
+    var terms = Terms {}
+    for month in 1..=3 {
+      lee.attend(lee.home, ["2026-0{month}-05 08:00-09:00"])
+      if each(true, false) { terms.set(month, 10 + month) }
+      if each(true, false) { terms.pay(month) }
+    }
+
+    for month in 1..=3 { terms.set(month, 20 + month) }
+    for month in 1..=3 { terms.pay(month) }
+    expect terms.paid.size == 3
+  })
+}
