@@ -54,8 +54,9 @@
   month's first payments, and later ones bear only what those couldn't cover.
 - `largest_first` takes it from the provider who earned most, then the next. In a tie, the older
   account goes first.
-- A month can be paid only after it has ended. Rules and contributions can't be set for a month once
-  it or a later one has been paid, to anyone for the rules, or for that family for a contribution.
+- A month can be paid only after it has ended. Rules and contributions apply until the next month
+  that has its own. They're refused if one of those months has been paid, to anyone for the rules,
+  or for that family for a contribution.
 - A provider is told the ids of the lines that overlap theirs, but not whose they are or their times.
 - `ADMIN_TOKEN` can only be revoked by changing the setting.
 - A family has up to 10 parents, an award 10 providers, and a provider 8 lines for a child on one

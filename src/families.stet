@@ -67,13 +67,16 @@ data NewContribution is Json { amount: Amount }
 // It applies from this month until the next change.
 fn change_contribution(office: Office, edit tx: Tx, id: Int, month: Month, new: NewContribution) {
   check_exists(office, edit tx, id)
-  is_paid = row.required(tx.one<Bool>("""
+  would_change_paid_month = row.required(tx.one<Bool>("""
     select exists (
-      select 1 from {office.payments()} where family_id = {id} and month >= {month.first_day()})
+      select 1 from {office.payments()}
+      where family_id = {id} and month >= {month.first_day()} and month < (
+        select coalesce(min(from_month), 'infinity') from {office.contribution_changes()}
+        where contribution_change.family_id = {id} and from_month > {month.first_day()}))
     """))
 
-  if is_paid {
-    fail error.conflict("that month or a later one has been paid", code: "already_paid")
+  if would_change_paid_month {
+    fail error.conflict("it would apply to a month that's been paid", code: "already_paid")
   }
 
   tx.execute("""

@@ -49,5 +49,10 @@ test "a contribution changes from a month on, but never for one that's been paid
       == ["center 30.00 10.00", "center 30.00 12.50", "center 30.00 12.50"]
     expect admin().put("{path}/2027-02", `{"amount":5}`).text_at("code") == "already_paid"
     expect admin().put("{path}/2027-03", `{"amount":5}`).status() == 204
+
+    // This would reach December. Another family's change doesn't end it sooner.
+    kims = add_household("kim")
+    expect admin().put("/families/{kims.id}/contributions/2026-12", `{"amount":5}`).status() == 204
+    expect admin().put("{path}/2026-11", `{"amount":5}`).text_at("code") == "already_paid"
   })
 }

@@ -16,14 +16,16 @@ pub fn add_routes(edit router: http.Router<Text>) {
 
 // They apply from this month until the next that has rules of its own.
 fn set_rules(admin: Admin, edit tx: Tx, month: Month, new: Rules) {
-  is_paid = row.required(
-    tx.one<Bool>(
-      "select exists (select 1 from {access.payments_for_admin(admin)} where month >= {month.first_day()})"
-    )
-  )
+  would_change_paid_month = row.required(tx.one<Bool>("""
+    select exists (
+      select 1 from {access.payments_for_admin(admin)}
+      where month >= {month.first_day()} and month < (
+        select coalesce(min(from_month), 'infinity') from {access.rules()}
+        where from_month > {month.first_day()}))
+    """))
 
-  if is_paid {
-    fail error.conflict("that month or a later one has been paid", code: "already_paid")
+  if would_change_paid_month {
+    fail error.conflict("they would apply to a month that's been paid", code: "already_paid")
   }
 
   tx.execute("""
