@@ -5,6 +5,23 @@
   both providers are paid. The allowance counts the child's dates in a calendar year.
 - **Who is paid when two confirmed lines overlap?** Here neither is, for any of its minutes, until
   one is disputed or withdrawn. A line that was paid before the other was confirmed stays paid.
+- **May a parent dispute the unpaid rest of a line that was cut short?** Here they can't. If the
+  award is raised the rest is paid, and another provider who really had those hours never can be.
+- **Is the year of absences the calendar's, or the award's?** Here it's the calendar's. So an award
+  from July to June can pay its allowance twice, and a renewal in July brings no fresh absences.
+- **Should it matter which month is paid first, when an award is followed by a smaller one?** Here
+  it can. With 10 absences until June and 2 from July, three in each month pay 3 if June goes first,
+  and 5 if July does, since nothing is taken back. The total stays within the larger award.
+- **Should a provider who is paid late share the contribution?** Here the first to be paid bear it
+  all, even under `proportional`. Sharing it again would mean refunding them.
+- **How is an earlier month given its own contribution, once a later one is paid?** Here it can be
+  only if a change was already entered in between. Otherwise it would alter the paid month.
+- **Is there a least time for a part day?** Here one confirmed minute earns it, so an award of one
+  hour a week can pay a part day on every date.
+- **Do the hours go by the clock on the nights when it changes?** Here they do, so 00:00 to 05:00
+  counts as five hours even when it was four, or six.
+- **How much may a provider store?** Here there's no limit on lines that are submitted and then
+  withdrawn, and each stays in the parent's list. An admin can revoke the provider's token.
 - **What if a month's care is worth less than the family's contribution?** Here only that much is
   deducted, and the rest isn't carried into another month.
 - **How is a wrong payment recovered?** The spec doesn't say. Here a payment is final, and the
@@ -41,7 +58,7 @@
   is never taken back to make room for a line that comes later.
 - The line that reaches the weekly limit is paid up to it. The rest is paid if the award is raised.
 - All of a provider's paid minutes for a child on one date make one part day or full day, at the
-  rate for that kind of provider. There's no minimum for a part day.
+  rate for that kind of provider.
 - A child has one award on any date. A new award doesn't bring back the hours or absences that were
   spent earlier in its week or year. To approve a provider from a later date, end the award and add
   another.

@@ -86,7 +86,8 @@ whatever its awards, lines, rules and earlier payments:
   approves on that date.
 - They never take a child's week past the award's hours, or the year past its absences, counting all
   providers together. If a week or a year has several awards, that's the largest of them. That each
-  line also fits its own award is proved one step earlier, of `allot`.
+  line also fits its own award, counting the care up to its date, is proved one step earlier, of
+  `allot`.
 - Every line that isn't withdrawn is paid in full or held, and the reason for each hold is true.
 - A provider gets one payment, which is the sum of its days. It has one day for each child and date.
 - A date is a full day exactly when it reaches the office's minutes, and earns the office's rate for
@@ -95,28 +96,34 @@ whatever its awards, lines, rules and earlier payments:
   provider's share is negative or more than they earned.
 - A `proportional` share is less than a cent from the exact one. Under `largest_first`, a provider
   bears nothing until all who earned more, or as much with an older account, have given up theirs.
+  Both compare only the providers who are being paid together, and not the month's earlier payments.
 
-**The proofs stop there.** They don't cover loading the right records, saving the result, or who
-gets the last hours or absences when there aren't enough. They're about a calculation that returns,
-and don't rule out a panic, which pays nothing.
+**The proofs stop there.** They don't cover loading the right records, saving the result, who
+gets the last hours or absences when there aren't enough, or that neither of two overlapping lines
+is paid. They're about a calculation that returns, and don't rule out a panic, which pays nothing.
 
 **Checked at run time,** before each calculation: no provider, child or child's line is loaded twice,
 no approved provider is missing, and a child's awards don't overlap.
 
-**Checked by the database** before each commit, whichever program writes to it:
+**Checked by the database** as each payment is saved, whichever program saves it:
 - No minute is paid twice, and only confirmed and approved time is paid.
 - No week or year is above the largest award that paid in it.
 - A day's minutes are those paid on its provider's lines, and its kind and amount follow the rules in
   force. It's in a payment for its own family and month, and a payment is the sum of its days.
 - The contribution is deducted once a month.
-- A payment, its days and its minutes can't be changed, and a paid line stays confirmed.
+
+After that, a payment, its days and its minutes can't be changed, and a paid line stays confirmed.
+The database doesn't stop plain SQL from changing that line's times, or the rules and contribution
+that it was paid under.
 
 **Only tested:**
-- Loading and saving, that the earliest care is paid first, and the list of flagged lines. Random
-  histories of requests are compared with a plain model.
+- Loading and saving, that the earliest care is paid first, that overlapping lines are both held, and
+  the list of flagged lines. Random histories of requests are compared with a plain model.
+- That care which would all be paid on time is all paid, in whatever order it comes.
 - Who may see and change what. Every route is tried as other families, as each role, and as a parent
   who has left. Replies to another family, and to the child's other provider, are compared between
   two worlds whose private records differ. NOTES.md says what can still be inferred.
-- That a paid month's rules and contribution can't be changed.
+- That no request changes a paid month's rules or contribution, and that a month with no rules can
+  always be given some.
 - That no request panics or breaks a database rule, by a search with 128 seeds.
 - Simultaneous requests, and a sample of the crashes and faults that can happen during a run.
