@@ -1,81 +1,105 @@
 # Notes
 
 ## Open questions about the spec
-- **Does a day away from two providers spend one paid absence, or two?** Here it spends one, and
-  both providers are paid. The allowance counts the child's dates in a calendar year.
-- **Who is paid when two confirmed lines overlap?** Here neither is, for any of its minutes, until
-  one is disputed or withdrawn. A line that was paid before the other was confirmed stays paid.
-- **May a parent dispute the unpaid rest of a line that was cut short?** Here they can't. If the
-  award is raised the rest is paid, and another provider who really had those hours never can be.
-- **Is the year of absences the calendar's, or the award's?** Here it's the calendar's. So an award
-  from July to June can pay its allowance twice, and a renewal in July brings no fresh absences.
-- **Should it matter which month is paid first, when an award is followed by a smaller one?** Here
-  it can. With 10 absences until June and 2 from July, three in each month pay 3 if June goes first,
-  and 5 if July does, since nothing is taken back. The total stays within the larger award.
-- **Should a provider who is paid late share the contribution?** Here the first to be paid bear it
-  all, even under `proportional`. Sharing it again would mean refunding them.
-- **How is an earlier month given its own contribution, once a later one is paid?** Here it can be
-  only if a change was already entered in between. Otherwise it would alter the paid month.
-- **Is there a least time for a part day?** Here one confirmed minute earns it, so an award of one
-  hour a week can pay a part day on every date.
-- **Do the hours go by the clock on the nights when it changes?** Here they do, so 00:00 to 05:00
-  counts as five hours even when it was four, or six.
-- **How much may a provider store?** Here there's no limit on lines that are submitted and then
-  withdrawn, and each stays in the parent's list. An admin can revoke the provider's token.
-- **What if a month's care is worth less than the family's contribution?** Here only that much is
-  deducted, and the rest isn't carried into another month.
-- **How is a wrong payment recovered?** The spec doesn't say. Here a payment is final, and the
-  office has to recover it outside the service.
-- **What identifies a child?** Here it's the caseworker's record. A child who is entered twice is
-  treated as two children.
-- **How much may a provider work out about a child's other providers?** Here they're never shown
-  the others' lines or payments, but sharing an award tells them something. They can find the times
-  of another's line by submitting lines and seeing which overlap. A hold tells them that the hours or
-  absences have run out, and their share of the contribution and their payment's id hint at what the
-  others earned. Ids count up, so anyone can also tell roughly how many records the office has.
+- **How is a mistyped repayment put right?** The ticket doesn't say. Here a repayment is final, so
+  one that's too large, or entered for the wrong provider, forgives that much of a debt.
+- **Should a share that a reversal moved go back, once a corrected line is paid?** Here it doesn't,
+  just as a provider who is paid late shares nothing. So correcting one provider's times can leave
+  another with the whole contribution to collect from the family.
 
 ## Rules that must always hold
+Rules 1 to 6 count only care that hasn't been reversed.
 1. Two providers are never paid for the same minute of my child's care, and nobody is paid twice.
 2. My child's paid hours in a week stay within the award, across all providers together.
 3. My child's paid absences in a year stay within the award, across all providers together.
-4. My family's contribution is deducted exactly once a month, however many children, providers and
-   payments there are. It never leaves a provider with less than nothing.
+4. My family's contribution is borne exactly once a month, as far as the earnings go, however many
+   children, providers, payments and reversals there are. It never leaves a provider with less than
+   nothing.
 5. Only care that a caseworker approved and a parent confirmed is paid.
 6. Care that's confirmed, approved and within the award is paid at the office's rates, even if it
    comes in late.
-7. A parent sees only their own family's records, and a provider only their own lines and payments.
+7. A parent sees only their own family's records, and nothing of a provider's debt. A provider sees
+   only their own lines, payments, adjustments and balance.
+8. An overpayment is taken back once, and never more than is owed, even when several families are
+   paid at once.
+9. A provider's `payable` total, less repayments and what they owe, equals what their unreversed
+   care earned less their shares of contributions.
+10. A payment or an adjustment never changes once it's made.
 
 ## Other rules
-- Dates and times are on the office's wall clock, even on a night when the clocks change. A line
-  stays within one date, so overnight care is split at 24:00. Weeks run from Monday to Sunday.
+- Dates and times are on the office's wall clock, even on a night when the clocks change, so 00:00
+  to 05:00 is always five hours. A line stays within one date, so overnight care is split at 24:00.
+  Weeks run from Monday to Sunday.
+- A child is the caseworker's record, so one who is entered twice is treated as two children.
 - A sheet is refused whole if a line hasn't ended, is outside the provider's approved dates, or
-  overlaps one of that provider's own that hasn't been withdrawn.
+  overlaps one of that provider's own that hasn't been withdrawn or reversed.
 - A line can't be edited. Its provider withdraws it and submits another, which needs confirming.
 - A line that overlaps only an unconfirmed one is flagged, but still paid. A disputed line isn't
-  paid and holds up no other. A parent may change their mind until any of the line is paid.
+  paid and holds up no other. A parent may change their mind until any of the line is paid. After
+  that they can't dispute even its unpaid rest, and only a reversal puts it right.
+- When two confirmed lines overlap, neither is paid for any of its minutes until one is disputed,
+  withdrawn or reversed. One that was paid before the other was confirmed stays paid until it's
+  reversed.
 - A paid absence uses weekly hours, and can overlap another line, just as attendance does.
+- The allowance of absences counts the child's dates in a calendar year. A day away from two
+  providers spends one, and both are paid. An award from July to June can pay its allowance twice,
+  and a renewal in July brings no fresh absences.
 - Within one payment of a month, hours and absences go to the earliest care first. What's been paid
   is never taken back to make room for a line that comes later.
 - The line that reaches the weekly limit is paid up to it. The rest is paid if the award is raised.
 - All of a provider's paid minutes for a child on one date make one part day or full day, at the
-  rate for that kind of provider.
+  rate for that kind of provider. One minute is enough for a part day.
 - A child has one award on any date. A new award doesn't bring back the hours or absences that were
   spent earlier in its week or year. To approve a provider from a later date, end the award and add
   another.
 - A late line isn't charged for care that a later award has paid. It's paid if, on its own date and
   each later one that's been paid, the week's or year's running total stays within its own award or
   that date's, whichever is larger.
-- Once an award has paid for anything, its hours and absences can't be lowered, and it has to keep
-  the dates and providers that were paid.
+- When an award is followed by a smaller one, the order of payment can matter. With 10 absences
+  until June and 2 from July, three in each month pay 3 if June goes first, and 5 if July does.
+- While an award has paid care that isn't reversed, it can't be removed, its hours and absences can't
+  be lowered, and it has to keep that care's dates and providers.
 - The contribution is the family's, and not each child's. It's divided among the providers in the
-  month's first payments, and later ones bear only what those couldn't cover.
+  month's first payments, and later ones bear only what those couldn't cover, even under
+  `proportional`. What the month's care can't cover isn't carried into another month.
 - `largest_first` takes it from the provider who earned most, then the next. In a tie, the older
   account goes first.
 - A month can be paid only after it has ended. Rules and contributions apply until the next month
   that has its own. They're refused if one of those months has been paid, to anyone for the rules,
-  or for that family for a contribution.
+  or for that family for a contribution, even if all of it has since been reversed. So once a later
+  month is paid, an earlier one can get its own only if a change was already entered in between.
 - A provider is told the ids of the lines that overlap theirs, but not whose they are or their times.
+  They can still find those times, by submitting lines and seeing which overlap. A hold tells them
+  that the hours or absences have run out. Their share of the contribution, an adjustment to it and
+  their payment's id hint at what the others earned. Ids count up, so anyone can tell roughly how
+  many records the office has.
 - `ADMIN_TOKEN` can only be revoked by changing the setting.
 - A family has up to 10 parents, an award 10 providers, and a provider 8 lines for a child on one
-  date. A sheet has up to 248 lines, and a confirmation or dispute 1,000. A rate or a contribution
-  is at most 1,000,000.
+  date. A sheet has up to 248 lines, and a confirmation, dispute or reversal 1,000 ids, counting
+  repeats. A rate or a contribution is at most 1,000,000.
+- There's no limit on lines that are submitted and then withdrawn, and each stays in the parent's
+  list. An admin can revoke the provider's token.
+
+### Reversals and debts
+- Staff reverse lines with a reason of up to 500 characters that isn't blank. A repeated id counts
+  once. The request is refused whole for the first of these: an unknown line (404), lines that don't
+  share one provider, family and month (400), and a line with no paid minutes (409 `not_paid`).
+- A reversed line has no paid minutes and no hold, and all of it is treated as withdrawn. Confirming
+  or disputing it gets 409 `withdrawn`, and withdrawing it changes nothing.
+- Its minutes and weekly hours are free again, and so is its absence unless another stays paid on
+  that date. Reversing pays nobody, so other lines stay held until their month is paid again.
+- Each of its dates is priced again from the minutes that remain paid to that provider, under that
+  month's rules. Later payments build on that price.
+- The provider keeps their share of the contribution, up to what they still earn from that family
+  that month. The excess moves at once to the others who were paid for that family's month. It's
+  divided by the month's `division`, weighing each by their earnings less their share, and never
+  exceeding that. What they can't bear falls on the month's later payments.
+- A reversal makes an adjustment for the lines' provider, even if nothing changes, and then one for
+  each provider whose share rose, oldest account first. Only the first has the `reason` and the
+  `line_ids`, which are in ascending order. The family's parents see them all.
+- A provider owes the office each fall in their `net`. Every later payment, for any family or month,
+  has `recovered`, the lesser of its `net` and what they then owe, and `payable`, which is the rest.
+  Parents are shown neither.
+- A repayment is above 0, and at most what's owed (409 `more_than_owed`).
+- Only staff and that provider see a balance. Anyone else gets 404, as does a balance or a repayment
+  for an id that isn't a provider's.

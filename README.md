@@ -8,6 +8,9 @@ what's confirmed and within the award, and deducts the family's contribution. A 
 again when lines come in late, and then only what's new is paid. The service records payments, and
 doesn't move money. NOTES.md has the rules in detail, and the open questions.
 
+**A child who is entered twice is paid twice.** The service takes each record for a different child,
+with its own award, so check `GET /children` before you add one.
+
 ## Running it
 
 Build it with `stet build`, and run `tmp/main` with these settings. It creates its own tables, on
