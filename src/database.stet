@@ -300,5 +300,181 @@ pub Migrations is db.Schema {
         """,
     ),
     db_rules.on_update("paid_day_is_final", "paid_day", "false"),
+
+    // A reversal moves its lines' spans to reversed_span, so the rules about spans count only
+    // unreversed care. `last_payment_id` is the last payment that could have counted the span. An
+    // older build can't read a reversed line, and would recover nothing.
+    db.step(
+      "create_adjustment",
+      """
+        create table adjustment (
+          id bigserial primary key,
+          family_id bigint not null references family,
+          month date not null,
+          provider_id bigint not null references account,
+          gross numeric(16, 2) not null check (gross <= 0),
+          contribution numeric(16, 2) not null check (contribution >= gross),
+          line_ids bigint[],
+          reason text,
+          made_by bigint not null references account,
+          made_at timestamptz not null default now(),
+          check ((line_ids is null) = (reason is null)));
+        create index adjustment_by_family on adjustment (family_id, month);
+        create index adjustment_by_provider on adjustment (provider_id, month, id);
+        create index adjustment_by_month on adjustment (month, id);
+        create table reversed_span (
+          like span,
+          adjustment_id bigint not null references adjustment,
+          last_payment_id bigint not null references payment,
+          primary key (line_id, start_minute),
+          foreign key (line_id) references line,
+          foreign key (payment_id, child_id, date) references paid_day);
+        create index reversed_span_by_child on reversed_span (child_id, date)
+        """,
+    ).block_rollback(),
+    db_rules.on_update("adjustment_is_final", "adjustment", "false"),
+    db_rules.on_delete("adjustment_is_kept", "adjustment", "false"),
+    db_rules.on_update("reversed_span_is_final", "reversed_span", "false"),
+    db_rules.on_delete("reversed_span_is_kept", "reversed_span", "false"),
+    db_rules.on_update(
+      "reversed_line_is_final",
+      "line",
+      """
+        'reversed' not in (old.status, new.status) or (
+          new.status = 'reversed'
+          and exists (select 1 from reversed_span where reversed_span.line_id = new.id))
+        """,
+    ),
+    db_rules.on_insert(
+      "reversed_span_is_in_its_adjustment",
+      "reversed_span",
+      """
+        exists (
+          select 1 from adjustment where adjustment.id = new.adjustment_id
+            and new.line_id = any(adjustment.line_ids) and adjustment.provider_id = new.provider_id
+            and adjustment.family_id = (select family_id from child where child.id = new.child_id)
+            and adjustment.month = new.date - extract(day from new.date)::int + 1)
+        """,
+    ),
+
+    // This ties each table to one line. Otherwise all writers of lines would have to take turns.
+    db_rules.on_delete(
+      "span_is_kept_unless_reversed",
+      "span",
+      """
+        exists (select 1 from line where line.id = old.line_id and line.status = 'reversed')
+        and exists (
+          select 1 from reversed_span
+          where reversed_span.line_id = old.line_id and reversed_span.start_minute = old.start_minute)
+        """,
+    ),
+    db_rules.drop("span_is_kept"),
+
+    // With their payments, it comes to the listed price of the provider's care that's still paid.
+    db_rules.on_insert(
+      "adjustment_leaves_the_listed_price",
+      "adjustment",
+      """
+        (select sum(gross) from payment
+          where family_id = new.family_id and month = new.month and provider_id = new.provider_id)
+        + (select sum(gross) from adjustment
+          where family_id = new.family_id and month = new.month and provider_id = new.provider_id)
+        = (select coalesce(sum((office.rules
+              -> (select provider_kind from account where account.id = new.provider_id)
+              ->> case when kept.minutes < (office.rules ->> 'full_day_minutes')::int
+                then 'part_day' else 'full_day' end)::numeric), 0)
+          from (
+            select rules from office_rules where from_month <= new.month order by from_month desc limit 1
+          ) office, (
+            select sum(span.end_minute - span.start_minute) as minutes
+            from span join child on child.id = span.child_id
+            where child.family_id = new.family_id and span.provider_id = new.provider_id
+              and span.date >= new.month and span.date < new.month + interval '1 month'
+            group by span.child_id, span.date
+          ) kept)
+        """,
+    ),
+    db_rules.on_insert(
+      "share_is_within_earnings",
+      "adjustment",
+      """
+        (select sum(entry.contribution) between 0 and sum(entry.gross) from (
+          select gross, contribution from payment
+          where family_id = new.family_id and month = new.month and provider_id = new.provider_id
+          union all
+          select gross, contribution from adjustment
+          where family_id = new.family_id and month = new.month and provider_id = new.provider_id
+        ) entry)
+        """,
+    ),
+    db_rules.on_insert(
+      "contribution_is_still_borne_once",
+      "adjustment",
+      contribution_is_borne_once,
+    ),
+
+    // These three replace the rules of the same names, to allow for reversals.
+    db_rules.on_insert("contribution_is_deducted_once_v2", "payment", contribution_is_borne_once),
+    db_rules.drop("contribution_is_deducted_once"),
+    db_rules.always(
+      "paid_day_matches_its_spans_v2",
+      "paid_day",
+      """
+        (select
+            sum(counted.minutes) filter (where counted.provider_id = payment.provider_id)
+              = paid_day.minutes
+            and bool_and(counted.provider_id = payment.provider_id)
+              filter (where counted.payment_id = payment.id)
+          from payment, (
+            select payment_id, provider_id, end_minute - start_minute as minutes from span
+            where span.child_id = paid_day.child_id and span.date = paid_day.date
+            union all
+            select payment_id, provider_id, end_minute - start_minute from reversed_span
+            where reversed_span.child_id = paid_day.child_id and reversed_span.date = paid_day.date
+              and reversed_span.last_payment_id >= paid_day.payment_id
+          ) counted
+          where payment.id = paid_day.payment_id and counted.payment_id <= payment.id)
+        """,
+    ),
+    db_rules.drop("paid_day_matches_its_spans"),
+
+    // A day earns its date's price, less the price of the minutes that were paid before it.
+    db_rules.on_insert(
+      "paid_day_has_the_listed_price_v2",
+      "paid_day",
+      """
+        exists (
+          select 1 from payment join account on account.id = payment.provider_id, (
+            select rules from office_rules where from_month <= new.date order by from_month desc limit 1
+          ) office
+          where payment.id = new.payment_id
+            and payment.family_id = (select family_id from child where child.id = new.child_id)
+            and payment.month = new.date - extract(day from new.date)::int + 1
+            and new.kind = case
+              when new.minutes < (office.rules ->> 'full_day_minutes')::int then 'part' else 'full' end
+            and (office.rules -> account.provider_kind ->> (new.kind || '_day'))::numeric - new.amount = (
+              select case when count(*) = 0 then 0 else (office.rules -> account.provider_kind ->> case
+                when sum(span.end_minute - span.start_minute) < (office.rules ->> 'full_day_minutes')::int
+                then 'part_day' else 'full_day' end)::numeric end
+              from span
+              where span.child_id = new.child_id and span.date = new.date
+                and span.provider_id = payment.provider_id and span.payment_id < payment.id))
+        """,
+    ),
+    db_rules.drop("paid_day_has_the_listed_price"),
   ]
 }
+
+// Migrations use this, so it can't be edited either.
+const contribution_is_borne_once: Literal = """
+  (select sum(entry.contribution) = least(sum(entry.gross), coalesce(
+      (select amount from contribution_change
+        where family_id = new.family_id and from_month <= new.month
+        order by from_month desc limit 1),
+      (select family.contribution from family where family.id = new.family_id)))
+    from (
+      select gross, contribution from payment where family_id = new.family_id and month = new.month
+      union all
+      select gross, contribution from adjustment where family_id = new.family_id and month = new.month
+    ) entry)
+  """

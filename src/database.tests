@@ -189,3 +189,82 @@ test "a second contribution is refused, and so is a change to a payment" {
     expect refusal_of("delete from span").contains("span_is_kept")
   })
 }
+
+// A reversal of line 1, in `with_paid_month`. By default it's as the server would save it.
+data ForgedReversal {
+  gross: Int = -30,
+  contribution: Int = 0,
+  listed_line: Int = 1,
+  status: Text = "reversed",
+}
+
+fn ForgedReversal.refusal(self) -> Text {
+  refusal_of("""
+    with made as (
+      insert into adjustment (family_id, month, provider_id, gross, contribution, line_ids, reason, made_by)
+      select 1, '2027-02-01', provider_id, {@gross}::int8, {@contribution}::int8,
+        array[{@listed_line}::int8], 'forged', 1
+      from line where id = 1 returning id),
+    removed as (delete from span where line_id = 1 returning *),
+    marked as (update line set status = {@status} where id = 1)
+    insert into reversed_span select removed.*, made.id, 1 from removed, made
+    """)
+}
+
+test "a reversal has to take back the listed price, and keep the contribution" {
+  with_paid_month(_ => {
+    for (wrong, rule) in [
+      (ForgedReversal { gross: -29 }, "adjustment_leaves_the_listed_price"),
+      (ForgedReversal { gross: -31 }, "adjustment_leaves_the_listed_price"),
+      (ForgedReversal { contribution: -1 }, "contribution_is_still_borne_once"),
+      (ForgedReversal { contribution: 1 }, "contribution_is_still_borne_once"),
+      (ForgedReversal { listed_line: 2 }, "reversed_span_is_in_its_adjustment"),
+      (ForgedReversal { status: "confirmed" }, "span_is_kept_unless_reversed"),
+    ] {
+      expect wrong.refusal().contains(rule)
+    }
+
+    expect ForgedReversal {}.refusal() == "saved"
+  })
+}
+
+test "a share can't be moved past a provider's earnings" {
+  with_paid_month(lee => {
+    lee.attend(lee.home, ["2027-02-16 08:00-09:00"])
+    _ = lee.pay("2027-02")
+    expect refusal_of("""
+      insert into adjustment (family_id, month, provider_id, gross, contribution, made_by)
+      values (1, '2027-02-01', {lee.home.id}, 0, 21, 1)
+      """)
+      .contains("share_is_within_earnings")
+  })
+}
+
+test "a reversal can't be changed, removed or only marked" {
+  with_paid_month(lee => {
+    expect ForgedReversal {}.refusal() == "saved"
+    expect refusal_of("update adjustment set reason = 'other'").contains("adjustment_is_final")
+    expect refusal_of("update reversed_span set kind = kind").contains("reversed_span_is_final")
+    expect refusal_of("delete from reversed_span").contains("reversed_span_is_kept")
+    expect refusal_of("with gone as (delete from reversed_span) delete from adjustment")
+      .contains("adjustment_is_kept")
+    expect refusal_of("update line set status = 'confirmed' where id = 1")
+      .contains("reversed_line_is_final")
+
+    _ = lee.home.submit(lee.child_id, ["2027-02-16 08:00-09:00"])
+    expect refusal_of("update line set status = 'reversed' where id = 4")
+      .contains("reversed_line_is_final")
+  })
+}
+
+test "a day that's paid after a reversal doesn't count the reversed minutes" {
+  with_paid_month(lee => {
+    lee.attend(lee.center, ["2027-02-01 12:00-13:00"])
+    expect ForgedReversal {}.refusal() == "saved"
+    day = Forged { line_id: 4, amount: 30 }
+    expect Forged { ..day, amount: 0 }.refusal().contains("paid_day_has_the_listed_price")
+    expect Forged { ..day, extra_minutes: 1 }.refusal().contains("paid_day_matches_its_spans")
+    expect Forged { ..day, contribution: 1 }.refusal().contains("contribution_is_deducted_once")
+    expect day.refusal() == "saved"
+  })
+}
