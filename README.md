@@ -78,6 +78,7 @@ write that repeats an `Idempotency-Key` header gets the first reply, unless it m
 | `POST /months/:month/runs`, `GET /runs/:id` | Staff | Pays every family's, in the background. It's done once `waiting` is 0 |
 | `GET /months/:month/payments` | Anyone | Lists payments. Filter by `family_id` or `provider_id` |
 | `GET /payments/:id` | Anyone | Shows a payment, with its part days and full days |
+| `POST /reversals` | Staff | Reverses paid `line_ids`, for a `reason`, and returns the `adjustments` |
 | `GET /healthz` | No token needed | Says that the server is up |
 
 ## What's proved, and what isn't

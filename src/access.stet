@@ -28,6 +28,17 @@ pub Office is verbs.Caller<Text> {
   }
 }
 
+// The same callers, for a route that records who acted.
+pub check StaffMember { pub id: Int, pub office: Office }
+
+pub StaffMember is verbs.Caller<Text> {
+  checks = ["caseworker"]
+
+  fn admit(take by: http.Staff<Text>, _given: (), edit _tx: verbs.NoDatabase) -> StaffMember {
+    StaffMember { id: account_id(by.id), office: Office {} }
+  }
+}
+
 pub check Provider { pub id: Int }
 
 pub Provider is verbs.Caller<Text> {
@@ -35,7 +46,7 @@ pub Provider is verbs.Caller<Text> {
 
   fn admit(take by: http.SignedIn<Text>, _given: (), edit _tx: verbs.NoDatabase) -> Provider {
     if by.role != Int(Role.provider) { fail error.forbidden("only a provider may do that") }
-    Provider { id: account_id(by) }
+    Provider { id: account_id(by.id) }
   }
 }
 
@@ -46,7 +57,7 @@ pub Parent is verbs.Caller<Text> {
 
   fn admit(take by: http.SignedIn<Text>, _given: (), edit _tx: verbs.NoDatabase) -> Parent {
     if by.role != Int(Role.parent) { fail error.forbidden("only a parent may do that") }
-    Parent { id: account_id(by) }
+    Parent { id: account_id(by.id) }
   }
 }
 
@@ -57,12 +68,12 @@ pub Viewer is verbs.Caller<Text> {
   checks = []
 
   fn admit(take by: http.SignedIn<Text>, _given: (), edit _tx: verbs.NoDatabase) -> Viewer {
-    Viewer { id: account_id(by), role: Role.all[by.role] }
+    Viewer { id: account_id(by.id), role: Role.all[by.role] }
   }
 }
 
-fn account_id(by: http.SignedIn<Text>) -> Int {
-  by.id.to_int() else panic("sign_in gives an account's number as its id")
+fn account_id(id: Str) -> Int {
+  id.to_int() else panic("sign_in gives an account's number as its id")
 }
 
 pub type Admin = verbs.HasRole<Text, 3>
@@ -247,7 +258,7 @@ pub fn Viewer.lines_to_withdraw(self) -> Writable<Lines, Everyone> {
 pub data Overlap is Row { line_id: Int, other_id: Int }
 
 // The pairs of lines that claim some of the same minutes. It looks across providers, so it gives
-// nothing but ids. A disputed or withdrawn line no longer claims any minutes.
+// nothing but ids. A disputed, withdrawn or reversed line no longer claims any minutes.
 pub fn overlaps() -> Rows<Overlap> {
   """
     select one.id as line_id, other.id as other_id from {Lines.rows()} one
@@ -295,6 +306,17 @@ pub data PaidMinutes is Row { line_id: Int, minutes: Int }
 pub fn paid_minutes() -> Rows<PaidMinutes> {
   "select line_id, sum(end_minute - start_minute) as minutes from {Spans.rows()} group by line_id"
 }
+
+// ## Reversals
+
+pub type Adjustments {}
+Adjustments is tables.Shared { name = "adjustment" }
+
+pub type ReversedSpans {}
+ReversedSpans is tables.Shared { name = "reversed_span" }
+
+pub fn Office.adjustments(self) -> Writable<Adjustments, Everyone> { Adjustments.rows() }
+pub fn Office.reversed_spans(self) -> Writable<ReversedSpans, Everyone> { ReversedSpans.rows() }
 
 // ## Runs
 

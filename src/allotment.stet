@@ -117,7 +117,8 @@ fn decide(line: Line, paid: [Span], awards: [Award], lines: [Line]) -> Decision 
     :pay(span) => span.start_minute == paid_until(line, paid)
       and (span.end_minute == line.end_minute or is_week_full(line, paid + [span], awards))
     :hold(reason) => is_owed(line, paid) and is_true_of(reason, line, paid, awards, lines)
-    :nothing_owed => line.status == :withdrawn or paid_until(line, paid) >= line.end_minute
+    :nothing_owed =>
+      line.status is :withdrawn | :reversed or paid_until(line, paid) >= line.end_minute
   }
 
   start =
@@ -125,7 +126,7 @@ fn decide(line: Line, paid: [Span], awards: [Award], lines: [Line]) -> Decision 
   if start >= line.end_minute { return :nothing_owed }
 
   match line.status {
-    :withdrawn => return :nothing_owed
+    :withdrawn | :reversed => return :nothing_owed
     :unconfirmed => return :hold(:unconfirmed)
     :disputed => return :hold(:disputed)
     :confirmed => {}

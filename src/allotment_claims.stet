@@ -204,7 +204,7 @@ pub spec fn is_unambiguous(awards: [Award], lines: [Line]) -> Bool {
 }
 
 spec fn is_owed(line: Line, paid: [Span]) -> Bool {
-  line.status != :withdrawn and paid_until(line, paid) < line.end_minute
+  line.status is not :withdrawn | :reversed and paid_until(line, paid) < line.end_minute
 }
 
 pub spec fn is_accounted_for(line: Line, paid: [Span], held: [Held]) -> Bool {

@@ -22,6 +22,8 @@ pub type LineKind = attended | absent
 pub LineKind is Json
 pub LineKind is Row
 
-pub type Status = unconfirmed | confirmed | disputed | withdrawn
+pub type Status = unconfirmed | confirmed | disputed | withdrawn | reversed
 pub Status is Json
 pub Status is Row
+
+pub type LineIds = List<Int> where 1 <= it.size <= 1000

@@ -7,9 +7,10 @@ import server/row
 import ./access { Office }
 import ./allotment { Award, Held, Hold, Line, Span }
 import ./calendar
-import ./care { Amount, Month, Usd }
+import ./care { Month, Usd }
 import ./families
 import ./office_rules
+import ./reversal { Earner }
 import ./rules { DayKind, Rules }
 import ./settlement { Child, FamilyMonth, Payment, Provider }
 
@@ -37,10 +38,7 @@ pub fn rules_for(edit tx: Tx, month: Month) -> Rules {
 pub fn load(office: Office, edit tx: Tx, family_id: Int, month: Month) -> FamilyMonth {
   contribution = families.contribution_for(office, edit tx, family_id, month)
   rules = rules_for(edit tx, month)
-  deducted = row.required(tx.one<Amount>("""
-    select coalesce(sum(contribution), 0) from {office.payments()}
-    where family_id = {family_id} and month = {month.first_day()}
-    """))
+  deducted = earners(office, edit tx, family_id, month).sum(earner => earner.share)
 
   var children = List<Child>()
   for id in tx.all<Int>(
@@ -58,6 +56,18 @@ pub fn load(office: Office, edit tx: Tx, family_id: Int, month: Month) -> Family
   FamilyMonth { rules, contribution, deducted, providers, children }
 }
 
+// Each provider who has been paid for the family's month, as reversals have left them.
+pub fn earners(office: Office, edit tx: Tx, family_id: Int, month: Month) -> List<Earner> {
+  tx.all<Earner>("""
+    select provider_id, sum(gross) as earned, sum(contribution) as share from (
+      select family_id, month, provider_id, gross, contribution from {office.payments()}
+      union all
+      select family_id, month, provider_id, gross, contribution from {office.adjustments()}
+    ) entry
+    where family_id = {family_id} and month = {month.first_day()} group by provider_id
+    """)
+}
+
 fn load_child(office: Office, edit tx: Tx, id: Int, month: Month) -> Child {
   (first, last) = (month.first_day(), month.last_day())
 
@@ -71,7 +81,8 @@ fn load_child(office: Office, edit tx: Tx, id: Int, month: Month) -> Child {
   // When the hours or the absences run out, it's the later care that goes unpaid.
   lines = tx.all<Line>("""
     select * from {office.lines()}
-    where child_id = {id} and date between {first} and {last} and status <> 'withdrawn'
+    where child_id = {id} and date between {first} and {last}
+      and status not in ('withdrawn', 'reversed')
     order by date, start_minute, id
     """)
 

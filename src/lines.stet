@@ -11,7 +11,7 @@ import server/verbs { Verbs }
 import ./access { Parent, Viewer }
 import ./allotment { Hold }
 import ./calendar { ClockTime, Minute }
-import ./care { LineKind, Month, Status }
+import ./care { LineIds, LineKind, Month, Status }
 
 pub fn add_routes(edit router: http.Router<Text>) {
   router.read("GET /months/:month/lines", list_lines)
@@ -20,8 +20,6 @@ pub fn add_routes(edit router: http.Router<Text>) {
   router.change("POST /disputes", dispute)
   router.change("DELETE /lines/:id", withdraw)
 }
-
-type LineIds = List<Int> where 1 <= it.size <= 1000
 
 // A parent names the lines that they've seen, so that none which came in since is confirmed.
 data Review is Json { line_ids: LineIds }
@@ -39,8 +37,8 @@ data Standing is Row { id: Int, status: Status }
 fn set_status(parent: Parent, edit tx: Tx, ids: [Int], status: Status) {
   found = tx.all<Standing>("select id, status from {parent.lines()} where id = any({ids})")
   if found.size != Set.of(ids).size { fail error.not_found() }
-  if found.first_where(line => line.status == :withdrawn) is some(line) {
-    fail error.conflict("line {line.id} has been withdrawn", code: "withdrawn")
+  if found.first_where(line => line.status is :withdrawn | :reversed) is some(line) {
+    fail error.conflict("line {line.id} has been {line.status}", code: "withdrawn")
   }
 
   tx.execute("""
@@ -52,7 +50,7 @@ fn set_status(parent: Parent, edit tx: Tx, ids: [Int], status: Status) {
 // The line is kept, for the record.
 fn withdraw(viewer: Viewer, edit tx: Tx, id: Int) {
   lines = viewer.lines_to_withdraw()
-  if error.found(tx.find<Standing>(lines, id)).status == :withdrawn { return }
+  if error.found(tx.find<Standing>(lines, id)).status is :withdrawn | :reversed { return }
   tx.must_change("""
     update {lines} set status = 'withdrawn', status_by = {viewer.id}, status_at = now()
     where id = {id}

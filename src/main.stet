@@ -2,8 +2,9 @@
 // database. NOTES.md lists the rules that must always hold.
 //
 // allotment.stet, settlement.stet, contribution.stet and rules.stet work out what's paid, and use
-// no database. ledger.stet loads their input and saves their answer. access.stet says who may reach
-// which rows, database.stet has the tables, and the modules in add_routes have the routes.
+// no database. ledger.stet loads their input and saves their answer, and adjustments.stet does the
+// same for reversal.stet. access.stet says who may reach which rows, database.stet has the tables,
+// and the modules in add_routes have the routes.
 
 import cores
 import keys
@@ -15,6 +16,7 @@ import server/db { Db }
 import server/http
 import ./access { Role }
 import ./accounts
+import ./adjustments
 import ./awards
 import ./calendar { OfficeZone }
 import ./database
@@ -33,6 +35,7 @@ fn add_routes(edit router: http.Router<Text>) {
   sheets.add_routes(edit router)
   lines.add_routes(edit router)
   payments.add_routes(edit router)
+  adjustments.add_routes(edit router)
   runs.add_routes(edit router)
   router.health("/healthz", () => true)
 }

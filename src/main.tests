@@ -18,7 +18,10 @@ fn set_up_family(name: Str) -> Customer {
   family = add_shared_child(name, contribution: 10, weekly_hours: 8)
   (parent, center, home) = (family.parent, family.center, family.home)
   family.attend(center, ["2027-02-01 08:00-12:00"])
+  mistaken = center.submit(family.child_id, ["2027-02-08 08:00-12:00"]).int_at("line_ids.0")
+  _ = parent.confirm([mistaken])
   _ = family.pay("2027-02")
+  _ = admin().post("/reversals", scenes.reversal_body([mistaken], "{name} was away"))
   family.attend(home, ["2027-02-01 11:00-17:00", "2027-02-02 12:00-17:00 absent"])
   sheet = center.submit(family.child_id, [
     "2027-02-03 08:00-12:00",
@@ -49,6 +52,7 @@ fn set_up_family(name: Str) -> Customer {
       "/families/*",
       "/awards/*",
       "/runs/*",
+      "/reversals",
       "/months/:month/runs",
       "POST /children/:id/awards",
       "PUT /rules/:month",

@@ -142,3 +142,18 @@ pub fn saved_payments() -> List<Text> {
     """)
     .map(row => row[0] else panic("concat_ws is never null"))
 }
+
+pub fn reversal_body(line_ids: [Int], reason: Str = "The child was elsewhere") -> Text {
+  json.object().put("line_ids", line_ids).put("reason", reason).finish()
+}
+
+pub fn reverse_lines(line_ids: [Int]) -> Reply {
+  admin().post("/reversals", reversal_body(line_ids))
+}
+
+// Has a text for each item of the list at `path`, with those fields' values.
+pub fn summary(reply: Reply, path: Str, fields: [Str]) -> List<Text> {
+  List.filled_by(reply.int_at("{path}.size"), i => {
+    fields.map(field => reply.text_at("{path}.{i}.{field}")).join(" ")
+  })
+}

@@ -27,7 +27,7 @@ fn have_no_date_in_common(awards: [Award]) -> Bool {
 pub data FamilyMonth {
   rules: Rules,
   contribution: Amount,
-  deducted: Amount,  // The part of the contribution that the month's earlier payments took.
+  deducted: Amount,  // The part of the contribution that providers already bear.
   providers: List<Provider>,
   children: List<Child>,
 }

@@ -63,7 +63,7 @@ data Times is Row { start_minute: Int, end_minute: Int }
 fn check_room(provider: Provider, edit tx: Tx, child_id: Int, line: NewLine, index: Int) {
   same_day = tx.all<Times>("""
     select start_minute, end_minute from {provider.lines()}
-    where child_id = {child_id} and date = {line.date} and status <> 'withdrawn'
+    where child_id = {child_id} and date = {line.date} and status not in ('withdrawn', 'reversed')
     """)
 
   if same_day.any(
