@@ -79,6 +79,7 @@ write that repeats an `Idempotency-Key` header gets the first reply, unless it m
 | `GET /months/:month/payments` | Anyone | Lists payments. Filter by `family_id` or `provider_id` |
 | `GET /payments/:id` | Anyone | Shows a payment, with its part days and full days |
 | `POST /reversals` | Staff | Reverses paid `line_ids`, for a `reason`, and returns the `adjustments` |
+| `GET /months/:month/adjustments` | Anyone | Lists adjustments. Filter by `family_id` or `provider_id` |
 | `GET /healthz` | No token needed | Says that the server is up |
 
 ## What's proved, and what isn't

@@ -285,12 +285,14 @@ pub fn Office.paid_days(self) -> Writable<PaidDays, Everyone> { PaidDays.rows() 
 pub fn Office.spans(self) -> Writable<Spans, Everyone> { Spans.rows() }
 pub fn payments_for_admin(_: Admin) -> Rows<Payments> { Payments.rows().read_only() }
 
+fn guardianships_of(parent_id: Int) -> Rows<Guardians> {
+  Guardians.rows().where("parent_id = {parent_id}").read_only()
+}
+
 pub fn Viewer.payments(self) -> Rows<Payments> {
   all = Payments.rows().read_only()
   match @role {
-    :parent => all.where(
-      "family_id in (select guardian.family_id from {Guardians.rows()} where guardian.parent_id = {@id})"
-    )
+    :parent => all.where("family_id in (select guardian.family_id from {guardianships_of(@id)})")
     :provider => all.where("provider_id = {@id}")
     :caseworker | :admin => all
   }
@@ -317,6 +319,15 @@ ReversedSpans is tables.Shared { name = "reversed_span" }
 
 pub fn Office.adjustments(self) -> Writable<Adjustments, Everyone> { Adjustments.rows() }
 pub fn Office.reversed_spans(self) -> Writable<ReversedSpans, Everyone> { ReversedSpans.rows() }
+
+pub fn Viewer.adjustments(self) -> Rows<Adjustments> {
+  all = Adjustments.rows().read_only()
+  match @role {
+    :parent => all.where("family_id in (select guardian.family_id from {guardianships_of(@id)})")
+    :provider => all.where("provider_id = {@id}")
+    :caseworker | :admin => all
+  }
+}
 
 // ## Runs
 

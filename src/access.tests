@@ -9,6 +9,7 @@ with scenarios, Keys, KeyChecks = scenes.test_keys()
 
 const month_paths: List<Text> = [
   "/months/2027-02/lines", "/months/2027-02/flagged-lines", "/months/2027-02/payments",
+  "/months/2027-02/adjustments",
 ]
 
 test "another family can't tell what care a child had, or what it cost, even at the same center" {
@@ -75,6 +76,7 @@ test "a parent who has left the family sees none of it, and can't confirm or dis
     lee = add_shared_child("lee")
     lee.attend(lee.center, ["2027-02-01 08:00-12:00"])
     _ = lee.pay("2027-02")
+    _ = scenes.reverse_lines([1])
     _ = lee.center.submit(lee.child_id, ["2027-02-02 08:00-12:00"])
     lists = month_paths + ["/children", "/children/{lee.child_id}/awards"]
     for path in lists { expect lee.parent.client.get(path).int_at("items.size") > 0 }

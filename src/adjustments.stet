@@ -3,17 +3,22 @@ import error
 import json { Json }
 import sql { Row }
 import time { Date, YearMonth }
-import server/db { Tx }
+import server/db { Page, Tx }
 import server/http { Created }
+import server/owned
 import server/row
 import server/row_ids
 import server/verbs { Verbs }
-import ./access { Office, StaffMember }
+import ./access { Office, StaffMember, Viewer }
 import ./care { LineIds, Month, ProviderKind, Usd }
 import ./ledger
+import ./payments
 import ./reversal { Change }
 
-pub fn add_routes(edit router: http.Router<Text>) { router.change("POST /reversals", add_reversal) }
+pub fn add_routes(edit router: http.Router<Text>) {
+  router.change("POST /reversals", add_reversal)
+  router.read("GET /months/:month/adjustments", list_adjustments)
+}
 
 // The amounts are signed changes. Only the lines' provider has `line_ids` and `reason`.
 data Adjustment is Json, Row {
@@ -39,6 +44,18 @@ fn with_net(adjustments: sql.Rows<access.Adjustments>) -> sql.Rows<Adjustment> {
       contribution, gross - contribution as net, line_ids, reason
     from {adjustments}
     """
+}
+
+fn list_adjustments(
+  viewer: Viewer,
+  month: Month,
+  filter: payments.Filter,
+  paging: owned.Wanted<500>,
+) -> Page<Adjustment> {
+  var rows = viewer.adjustments().where("month = {month.first_day()}")
+  if filter.family_id is some(id) { rows = rows.where("family_id = {id}") }
+  if filter.provider_id is some(id) { rows = rows.where("provider_id = {id}") }
+  db.page<Adjustment>(with_net(rows), "id", paging.page())
 }
 
 type Reason = Text

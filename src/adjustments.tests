@@ -81,6 +81,30 @@ test "the contribution moves to the other provider, and then to later payments" 
   })
 }
 
+test "a provider is shown their own adjustments, and a parent their family's" {
+  with_rules(() => {
+    (lee, kim) = (pay_shared_days(), add_shared_child("kim"))
+    made = reverse_lines([1, 2]).json_at("adjustments")
+    path = "/months/2026-11/adjustments"
+    for client in [admin(), lee.parent.client] { expect client.get(path).json_at("items") == made }
+    for person in [kim.parent, kim.center] { expect person.client.get(path).body == `{"items":[]}` }
+    expect summary(lee.center.client.get(path), "items", ["id", "reason"])
+      == ["1 The child was elsewhere"]
+
+    shared = lee.home.client.get(path)
+    expect summary(shared, "items", ["id", "net"]) == ["2 -30.00"]
+    expect not shared.body.contains("line_ids") and not shared.body.contains("reason")
+    expect lee.home.client.get("{path}?provider_id={lee.center.id}").int_at("items.size") == 0
+
+    expect summary(admin().get("{path}?provider_id={lee.home.id}"), "items", ["id"]) == ["2"]
+    expect admin().get("{path}?family_id={kim.family_id}").int_at("items.size") == 0
+    expect admin().get("/months/2026-12/adjustments").int_at("items.size") == 0
+    first = admin().get("{path}?limit=1")
+    expect summary(first, "items", ["id"]) == ["1"]
+    expect summary(admin().get("{path}?after={first.text_at("next")}"), "items", ["id"]) == ["2"]
+  })
+}
+
 test "three providers divide the excess by the month's rules" {
   with_rules(() => {
     (division, expected) = each(

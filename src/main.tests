@@ -34,7 +34,7 @@ fn set_up_family(name: Str) -> Customer {
   do_office_work(name, family)
   for path in [
     "/rules/2027-02", "/months/2027-02/flagged-lines",
-    "/months/2027-02/payments",
+    "/months/2027-02/payments", "/months/2027-02/adjustments",
   ] {
     _ = parent.client.get(path)
   }
@@ -108,6 +108,7 @@ test "each route keeps families and their providers apart" {
       :outlives_removal("GET /months/:month/lines"),
       :outlives_removal("GET /months/:month/flagged-lines"),
       :outlives_removal("GET /months/:month/payments"),
+      :outlives_removal("GET /months/:month/adjustments"),
     ],
     read_rows: test_db.rows,
   )

@@ -68,7 +68,7 @@ fn with_net(payments: sql.Rows<access.Payments>) -> sql.Rows<Payment> {
     """
 }
 
-data Filter is http.Query { family_id: Int? = none, provider_id: Int? = none }
+pub data Filter is http.Query { family_id: Int? = none, provider_id: Int? = none }
 
 fn list_payments(
   viewer: Viewer,
