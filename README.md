@@ -80,6 +80,8 @@ write that repeats an `Idempotency-Key` header gets the first reply, unless it m
 | `GET /payments/:id` | Anyone | Shows a payment, with its part days and full days |
 | `POST /reversals` | Staff | Reverses paid `line_ids`, for a `reason`, and returns the `adjustments` |
 | `GET /months/:month/adjustments` | Anyone | Lists adjustments. Filter by `family_id` or `provider_id` |
+| `GET /providers/:id/balance` | That provider, staff | Shows what was `overpaid`, `recovered` and `repaid`, and what's `owed` |
+| `POST /providers/:id/repayments` | Staff | Records a check for an `amount` that's owed |
 | `GET /healthz` | No token needed | Says that the server is up |
 
 ## What's proved, and what isn't

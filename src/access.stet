@@ -10,6 +10,7 @@ import server/http
 import server/owned
 import server/tables
 import server/verbs
+import ./debt { Balance }
 
 // ## Callers
 
@@ -326,6 +327,36 @@ pub fn Viewer.adjustments(self) -> Rows<Adjustments> {
     :parent => all.where("family_id in (select guardian.family_id from {guardianships_of(@id)})")
     :provider => all.where("provider_id = {@id}")
     :caseworker | :admin => all
+  }
+}
+
+// ## Debts
+
+pub type Repayments {}
+Repayments is tables.Shared { name = "repayment" }
+
+pub fn Office.repayments(self) -> Writable<Repayments, Everyone> { Repayments.rows() }
+
+// `recovered > 0` has this use an index of just those payments, and not read all of a provider's.
+fn balances() -> Rows<Balance> {
+  """
+    select id,
+      (select coalesce(sum(contribution - gross), 0) from {Adjustments.rows()}
+        where provider_id = account.id) as overpaid,
+      (select coalesce(sum(recovered), 0) from {Payments.rows()}
+        where provider_id = account.id and recovered > 0) as recovered,
+      (select coalesce(sum(amount), 0) from {Repayments.rows()} where provider_id = account.id) as repaid
+    from {Accounts.rows()} where role = 'provider'
+    """
+}
+
+pub fn Office.balances(self) -> Rows<Balance> { balances() }
+
+pub fn Viewer.balances(self) -> Rows<Balance> {
+  match @role {
+    :parent => balances().where("false")
+    :provider => balances().where("id = {@id}")
+    :caseworker | :admin => balances()
   }
 }
 

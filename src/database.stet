@@ -462,6 +462,38 @@ pub Migrations is db.Schema {
         """,
     ),
     db_rules.drop("paid_day_has_the_listed_price"),
+    db.step(
+      "add_payment_recovered",
+      """
+        alter table payment add column recovered numeric(16, 2) not null default 0
+          check (recovered between 0 and gross - contribution);
+        create index payment_that_recovered on payment (provider_id) where recovered > 0
+        """,
+    ),
+    db.step(
+      "create_repayment",
+      """
+        create table repayment (
+          id bigserial primary key,
+          provider_id bigint not null references account,
+          amount numeric(16, 2) not null check (amount > 0),
+          made_by bigint not null references account,
+          made_at timestamptz not null default now());
+        create index repayment_by_provider on repayment (provider_id)
+        """,
+    ),
+    db_rules.on_update("repayment_is_final", "repayment", "false"),
+    db_rules.on_delete("repayment_is_kept", "repayment", "false"),
+    db_rules.on_insert(
+      "repayment_was_owed",
+      "repayment",
+      """
+        (select sum(contribution - gross) from adjustment where provider_id = new.provider_id)
+        >= (select coalesce(sum(recovered), 0) from payment
+            where provider_id = new.provider_id and recovered > 0)
+          + (select sum(amount) from repayment where provider_id = new.provider_id)
+        """,
+    ),
   ]
 }
 

@@ -268,3 +268,20 @@ test "a day that's paid after a reversal doesn't count the reversed minutes" {
     expect day.refusal() == "saved"
   })
 }
+
+fn refusal_of_repaying(provider_id: Int, amount: Int) -> Text {
+  refusal_of("""
+    insert into repayment (provider_id, amount, made_by) values ({provider_id}, {amount}::int8, 1)
+    """)
+}
+
+test "a repayment has to be owed, and is final" {
+  with_paid_month(lee => {
+    expect ForgedReversal {}.refusal() == "saved"
+    expect refusal_of_repaying(lee.home.id, 1).contains("repayment_was_owed")
+    expect refusal_of_repaying(lee.center.id, 20) == "saved"
+    expect refusal_of_repaying(lee.center.id, 11).contains("repayment_was_owed")
+    expect refusal_of("update repayment set amount = 1").contains("repayment_is_final")
+    expect refusal_of("delete from repayment").contains("repayment_is_kept")
+  })
+}

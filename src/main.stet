@@ -18,6 +18,7 @@ import ./access { Role }
 import ./accounts
 import ./adjustments
 import ./awards
+import ./balances
 import ./calendar { OfficeZone }
 import ./database
 import ./families
@@ -36,6 +37,7 @@ fn add_routes(edit router: http.Router<Text>) {
   lines.add_routes(edit router)
   payments.add_routes(edit router)
   adjustments.add_routes(edit router)
+  balances.add_routes(edit router)
   runs.add_routes(edit router)
   router.health("/healthz", () => true)
 }

@@ -32,6 +32,7 @@ fn set_up_family(name: Str) -> Customer {
   _ = parent.dispute([sheet.int_at("line_ids.0")])
   _ = center.client.delete("/lines/{sheet.int_at("line_ids.1")}")
   do_office_work(name, family)
+  _ = center.client.get("/providers/{center.id}/balance")
   for path in [
     "/rules/2027-02", "/months/2027-02/flagged-lines",
     "/months/2027-02/payments", "/months/2027-02/adjustments",
@@ -53,6 +54,7 @@ fn set_up_family(name: Str) -> Customer {
       "/awards/*",
       "/runs/*",
       "/reversals",
+      "/providers/:id/repayments",
       "/months/:month/runs",
       "POST /children/:id/awards",
       "PUT /rules/:month",
@@ -82,6 +84,7 @@ fn set_up_family(name: Str) -> Customer {
 fn parents_body(ids: [Int]) -> Text { json.object().put("parent_ids", ids).finish() }
 
 fn do_office_work(name: Str, family: SharedChild) {
+  _ = admin().post("/providers/{family.center.id}/repayments", `{"amount":1}`)
   _ = admin().put("/rules/2027-06", scenes.usual_rules)
   _ = admin().delete("/accounts/{add_person("{name}'s admin", :admin).id}/token")
 

@@ -1,0 +1,9 @@
+// A provider's debt to the office, across all families and months.
+import sql { Row }
+import ./care { Usd }
+
+// `id` is the provider's. `overpaid` is all the falls in `net` that reversals have made.
+pub data Balance is Row { id: Int, overpaid: Usd, recovered: Usd, repaid: Usd }
+  where recovered >= 0 and repaid >= 0 and recovered + repaid <= overpaid
+
+pub fn Balance.owed(self) -> Usd { @overpaid - @recovered - @repaid }
