@@ -360,6 +360,14 @@ pub fn Viewer.balances(self) -> Rows<Balance> {
   }
 }
 
+// A debt may come from another family's care.
+pub fn Viewer.sees_debts(self) -> Bool {
+  match @role {
+    :parent => false
+    :provider | :caseworker | :admin => true
+  }
+}
+
 // ## Runs
 
 pub type Runs {}

@@ -13,6 +13,10 @@ fn changes(reply: Reply) -> List<Text> {
   summary(reply, "adjustments", ["provider_id", "gross", "contribution", "net"])
 }
 
+fn recoveries() -> List<Text> {
+  summary(admin().get("/months/2026-11/payments"), "items", ["recovered", "payable"])
+}
+
 fn lines_of_november() -> Reply { admin().get("/months/2026-11/lines") }
 
 test "reversing the wrong provider's line lets the right one be paid" {
@@ -33,6 +37,8 @@ test "reversing the wrong provider's line lets the right one be paid" {
     lee.attend(lee.center, ["2026-11-02 08:00-12:00"])
     _ = lee.pay("2026-11")
     expect saved_payments() == ["center 50.00 13.00", "home 35.00 7.00", "center 30.00 6.00"]
+    expect recoveries() == ["0.00 37.00", "0.00 28.00", "24.00 0.00"]
+    expect lee.center.balance() == "37.00 24.00 0.00 13.00"
     expect admin().get("/payments/1").body == first_payment
   })
 }
@@ -56,6 +62,7 @@ test "a date is priced again, and later payments build on that price" {
     _ = lee.pay("2026-11")
     expect summary(admin().get("/payments/2"), "days", ["minutes", "kind", "amount"])
       == ["300 full 20.00"]
+    expect recoveries() == ["0.00 37.00", "20.00 0.00"]
   })
 }
 
@@ -77,7 +84,9 @@ test "the contribution moves to the other provider, and then to later payments" 
 
     lee.attend(lee.center, ["2026-11-04 08:00-17:00"])
     _ = lee.pay("2026-11")
-    expect saved_payments().last() == "center 50.00 30.00"
+    expect saved_payments().last() == "center 50.00 30.00" and recoveries().last() == "20.00 0.00"
+    expect lee.center.balance() == "30.00 20.00 0.00 10.00"
+    expect lee.home.balance() == "35.00 0.00 0.00 35.00"
   })
 }
 

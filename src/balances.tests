@@ -2,7 +2,7 @@ import keys { KeyChecks }
 import tasks
 import server/scenarios { Reply }
 import ./scenes {
-  Person, SharedChild, add_person, add_shared_child, admin, reverse_lines, with_rules,
+  AwardBody, SharedChild, add_person, add_shared_child, admin, reverse_lines, summary, with_rules,
 }
 
 with scenarios, Keys, KeyChecks = scenes.test_keys()
@@ -16,12 +16,6 @@ fn overpay_37() -> SharedChild {
   lee
 }
 
-// What was overpaid, recovered and repaid, and what's owed.
-fn totals(provider: Person) -> Text {
-  reply = provider.client.get("/providers/{provider.id}/balance")
-  ["overpaid", "recovered", "repaid", "owed"].map(field => reply.text_at(field)).join(" ")
-}
-
 fn repay(provider_id: Int, amount: Str) -> Reply {
   admin().post("/providers/{provider_id}/repayments", "\{\"amount\":{amount}}")
 }
@@ -29,8 +23,8 @@ fn repay(provider_id: Int, amount: Str) -> Reply {
 test "only staff and that provider see a balance" {
   with_rules(() => {
     lee = overpay_37()
-    expect totals(lee.center) == "37.00 0.00 0.00 37.00"
-    expect totals(lee.home) == "0.00 0.00 0.00 0.00"
+    expect lee.center.balance() == "37.00 0.00 0.00 37.00"
+    expect lee.home.balance() == "0.00 0.00 0.00 0.00"
     path = "/providers/{lee.center.id}/balance"
     expect add_person("wanda", :caseworker).client.get(path).body
       == `{"overpaid":37.00,"recovered":0.00,"repaid":0.00,"owed":37.00}`
@@ -62,9 +56,9 @@ test "a check repays no more than is owed, and once" {
       expect reply.status() == 201 and reply.body == `{"id":1}`
     }
 
-    expect totals(lee.center) == "37.00 0.00 30.00 7.00"
+    expect lee.center.balance() == "37.00 0.00 30.00 7.00"
     expect repay(lee.center.id, "7").status() == 201
-    expect totals(lee.center) == "37.00 0.00 37.00 0.00"
+    expect lee.center.balance() == "37.00 0.00 37.00 0.00"
   })
 }
 
@@ -72,6 +66,63 @@ test "checks that are entered at once don't repay more than is owed" {
   with_rules(() => {
     lee = overpay_37()
     expect tasks.map_index(3, _ => repay(lee.center.id, "15").status()).sorted() == [201, 201, 409]
-    expect totals(lee.center) == "37.00 0.00 30.00 7.00"
+    expect lee.center.balance() == "37.00 0.00 30.00 7.00"
+  })
+}
+
+// Another family, which has no contribution and a part day at the same center in December.
+fn add_neighbor(name: Str, lee: SharedChild) -> SharedChild {
+  home = scenes.add_household(name)
+  _ = AwardBody { provider_ids: [lee.center.id] }.add_for(home.child_id)
+  child = SharedChild { ..lee, family_id: home.id, child_id: home.child_id, parent: home.parent }
+  child.attend(lee.center, ["2026-12-01 08:00-12:00"])
+  child
+}
+
+const december: Str = "/months/2026-12/payments"
+
+test "families that are paid at once recover a debt once, and their parents aren't shown it" {
+  with_rules(() => {
+    lee = overpay_37()
+    families = [add_neighbor("kim", lee), add_neighbor("roy", lee)]
+    for family in families {
+      preview = admin().get("/families/{family.family_id}/months/2026-12")
+      expect summary(preview, "owed", ["net", "recovered", "payable"]) == ["30.00 30.00 0.00"]
+    }
+
+    expect tasks.map_index(2, i => families[i].pay("2026-12").status()) == [200, 200]
+    expect summary(lee.center.client.get(december), "items", ["recovered", "payable"])
+      == ["30.00 0.00", "7.00 23.00"]
+    expect lee.center.balance() == "37.00 37.00 0.00 0.00"
+
+    for family in families {
+      list = family.parent.client.get(december)
+      expect summary(list, "items", ["net"]) == ["30.00"]
+      path = "/payments/{list.int_at("items.0.id")}"
+      expect lee.center.client.get(path).body.contains("payable")
+      for reply in [list, family.parent.client.get(path)] {
+        expect reply.status() == 200
+        expect not reply.body.contains("recovered") and not reply.body.contains("payable")
+      }
+    }
+  })
+}
+
+test "a check that races a payment comes wholly before it, or is refused" {
+  with_rules(() => {
+    lee = overpay_37()
+    kim = add_neighbor("kim", lee)
+    head_start = 20ms * each(0..=10)
+    statuses = tasks.map_index(2, i => {
+      if i == 0 { return kim.pay("2026-12").status() }
+      scenarios.wait(head_start)
+      repay(lee.center.id, "20").status()
+    })
+
+    if statuses == [200, 201] {
+      expect lee.center.balance() == "37.00 17.00 20.00 0.00"
+    } else {
+      expect statuses == [200, 409] and lee.center.balance() == "37.00 30.00 0.00 7.00"
+    }
   })
 }

@@ -494,6 +494,18 @@ pub Migrations is db.Schema {
           + (select sum(amount) from repayment where provider_id = new.provider_id)
         """,
     ),
+    db_rules.on_insert(
+      "payment_recovers_what_is_owed",
+      "payment",
+      """
+        new.recovered = least(new.gross - new.contribution,
+          (select coalesce(sum(contribution - gross), 0) from adjustment
+            where provider_id = new.provider_id)
+          - (select coalesce(sum(recovered), 0) from payment
+            where provider_id = new.provider_id and recovered > 0 and id <> new.id)
+          - (select coalesce(sum(amount), 0) from repayment where provider_id = new.provider_id))
+        """,
+    ),
   ]
 }
 

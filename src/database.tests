@@ -77,6 +77,7 @@ data Forged {
   family_id: Int = 1,
   month: Text = "2027-02-01",
   contribution: Int = 0,
+  recovered: Int = 0,
   payee: Int? = none,
 }
 
@@ -84,9 +85,9 @@ fn Forged.refusal(self) -> Text {
   refusal_of("""
     with claimed as (select * from line where id = {@line_id}),
     paid as (
-      insert into payment (family_id, month, provider_id, gross, contribution)
+      insert into payment (family_id, month, provider_id, gross, contribution, recovered)
       select {@family_id}, {@month}::text::date, coalesce({@payee}, provider_id), {@amount}::int8,
-        {@contribution}::int8
+        {@contribution}::int8, {@recovered}::int8
       from claimed returning id),
     days as (
       insert into paid_day
@@ -261,10 +262,12 @@ test "a day that's paid after a reversal doesn't count the reversed minutes" {
   with_paid_month(lee => {
     lee.attend(lee.center, ["2027-02-01 12:00-13:00"])
     expect ForgedReversal {}.refusal() == "saved"
-    day = Forged { line_id: 4, amount: 30 }
-    expect Forged { ..day, amount: 0 }.refusal().contains("paid_day_has_the_listed_price")
+    day = Forged { line_id: 4, amount: 30, recovered: 30 }
+    expect Forged { ..day, amount: 0, recovered: 0 }.refusal()
+      .contains("paid_day_has_the_listed_price")
     expect Forged { ..day, extra_minutes: 1 }.refusal().contains("paid_day_matches_its_spans")
-    expect Forged { ..day, contribution: 1 }.refusal().contains("contribution_is_deducted_once")
+    expect Forged { ..day, contribution: 1, recovered: 29 }.refusal()
+      .contains("contribution_is_deducted_once")
     expect day.refusal() == "saved"
   })
 }
@@ -283,5 +286,21 @@ test "a repayment has to be owed, and is final" {
     expect refusal_of_repaying(lee.center.id, 11).contains("repayment_was_owed")
     expect refusal_of("update repayment set amount = 1").contains("repayment_is_final")
     expect refusal_of("delete from repayment").contains("repayment_is_kept")
+  })
+}
+
+test "a payment recovers what's owed, and no more" {
+  with_paid_month(lee => {
+    lee.attend(lee.center, ["2027-02-16 08:00-09:00", "2027-02-17 08:00-09:00"])
+    expect ForgedReversal {}.refusal() == "saved"
+    expect refusal_of_repaying(lee.center.id, 10) == "saved"
+    day = Forged { line_id: 4, amount: 30 }
+    for recovered in [0, 19, 21] {
+      expect Forged { ..day, recovered }.refusal().contains("payment_recovers_what_is_owed")
+    }
+
+    expect Forged { ..day, recovered: 20 }.refusal() == "saved"
+    expect Forged { ..day, line_id: 5, recovered: 1 }.refusal().contains("recovers_what_is_owed")
+    expect refusal_of_repaying(lee.center.id, 1).contains("repayment_was_owed")
   })
 }

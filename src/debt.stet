@@ -7,3 +7,6 @@ pub data Balance is Row { id: Int, overpaid: Usd, recovered: Usd, repaid: Usd }
   where recovered >= 0 and repaid >= 0 and recovered + repaid <= overpaid
 
 pub fn Balance.owed(self) -> Usd { @overpaid - @recovered - @repaid }
+
+// The part of a new payment's `net` that the office keeps.
+pub fn Balance.recovery_from(self, net: Usd) -> Usd { min(net, @owed()) }

@@ -8,6 +8,7 @@ import ./access { Office }
 import ./allotment { Award, Held, Hold, Line, Span }
 import ./calendar
 import ./care { Month, Usd }
+import ./debt { Balance }
 import ./families
 import ./office_rules
 import ./reversal { Earner }
@@ -104,6 +105,13 @@ fn load_child(office: Office, edit tx: Tx, id: Int, month: Month) -> Child {
   Child { id, awards, lines, paid: nearby + absences }
 }
 
+// What the office keeps of a payment that hasn't been saved yet. Transactions are serializable, so
+// two families that are paid at once can't both recover the same debt.
+pub fn recovery_from(office: Office, edit tx: Tx, payment: Payment) -> Usd {
+  balance = row.required(tx.find<Balance>(office.balances(), payment.provider_id))
+  balance.recovery_from(payment.gross - payment.contribution)
+}
+
 data DayRow is Row {
   payment_id: Int,
   child_id: Int,
@@ -116,10 +124,11 @@ data DayRow is Row {
 data SpanRow is Row { payment_id: Int, child_id: Int, span: Span }
 
 fn save(office: Office, edit tx: Tx, family_id: Int, month: Month, payment: Payment) -> Int {
+  recovered = recovery_from(office, edit tx, payment)
   payment_id = row.required(tx.execute_one<Int>("""
-    insert into {office.payments()} (family_id, month, provider_id, gross, contribution)
+    insert into {office.payments()} (family_id, month, provider_id, gross, contribution, recovered)
     values ({family_id}, {month.first_day()}, {payment.provider_id}, {payment.gross},
-      {payment.contribution})
+      {payment.contribution}, {recovered})
     returning id
     """))
 

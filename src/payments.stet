@@ -31,24 +31,40 @@ fn pay_family(office: Office, edit tx: Tx, id: Int, month: Month) -> Paid {
   Paid { payment_ids: ledger.pay(office, edit tx, id, month) }
 }
 
-data Owed is Json { provider_id: Int, gross: Usd, contribution: Usd, net: Usd }
+data Owed is Json {
+  provider_id: Int,
+  gross: Usd,
+  contribution: Usd,
+  net: Usd,
+  recovered: Usd,
+  payable: Usd,
+}
+
 data Preview is Json { contribution: Usd, deducted: Usd, owed: List<Owed>, held: List<Held> }
 
 // Shows what paying the month now would do, even if it hasn't ended.
 fn preview(office: Office, edit tx: Tx, id: Int, month: Month) -> Preview {
   family = ledger.load(office, edit tx, id, month)
   settled = settlement.settle(family)
-  owed = settled.payments.map(payment => Owed {
-    provider_id: payment.provider_id,
-    gross: payment.gross,
-    contribution: payment.contribution,
-    net: payment.gross - payment.contribution,
-  })
+  var owed = List<Owed>()
+  for payment in settled.payments {
+    net = payment.gross - payment.contribution
+    recovered = ledger.recovery_from(office, edit tx, payment)
+    owed.push(Owed {
+      provider_id: payment.provider_id,
+      gross: payment.gross,
+      contribution: payment.contribution,
+      net,
+      recovered,
+      payable: net - recovered,
+    })
+  }
 
   Preview { contribution: family.contribution, deducted: family.deducted, owed, held: settled.held }
 }
 
-// The office pays `net`, and the provider collects `contribution` from the family.
+// The provider collects `contribution` from the family. The office keeps `recovered` of the `net`,
+// and pays `payable`. Parents are shown neither.
 data Payment is Json, Row {
   id: Int,
   family_id: Int,
@@ -57,13 +73,18 @@ data Payment is Json, Row {
   gross: Usd,
   contribution: Usd,
   net: Usd,
+  recovered: Usd?,
+  payable: Usd?,
   paid_at: Moment,
 }
 
-fn with_net(payments: sql.Rows<access.Payments>) -> sql.Rows<Payment> {
+fn shown_to(viewer: Viewer, payments: sql.Rows<access.Payments>) -> sql.Rows<Payment> {
+  sees_debts = viewer.sees_debts()
   """
     select id, family_id, provider_id, to_char(month, 'YYYY-MM') as month, gross, contribution,
-      gross - contribution as net, paid_at
+      gross - contribution as net, paid_at,
+      case when {sees_debts} then recovered end as recovered,
+      case when {sees_debts} then gross - contribution - recovered end as payable
     from {payments}
     """
 }
@@ -79,14 +100,14 @@ fn list_payments(
   var rows = viewer.payments().where("month = {month.first_day()}")
   if filter.family_id is some(id) { rows = rows.where("family_id = {id}") }
   if filter.provider_id is some(id) { rows = rows.where("provider_id = {id}") }
-  db.page<Payment>(with_net(rows), "id", paging.page())
+  db.page<Payment>(shown_to(viewer, rows), "id", paging.page())
 }
 
 data Day is Json, Row { child_id: Int, date: Date, minutes: Int, kind: DayKind, amount: Usd }
 data Remittance is Json { payment: Payment, days: List<Day> }
 
 fn show_payment(viewer: Viewer, edit tx: Tx, id: Int) -> Remittance {
-  payment = error.found(tx.find<Payment>(with_net(viewer.payments()), id))
+  payment = error.found(tx.find<Payment>(shown_to(viewer, viewer.payments()), id))
   days = tx.all<Day>(
     "select * from {viewer.paid_days()} where payment_id = {id} order by date, child_id"
   )

@@ -133,7 +133,7 @@ test "a preview shows what would be paid and held, and saves nothing" {
     lee.attend(lee.home, ["2027-02-01 12:00-17:00"])
     shown = scenes.admin().get("/families/1/months/2027-02")
     expect shown.json_at("owed")
-      == `[{"provider_id":3,"gross":50.00,"contribution":10.00,"net":40.00}]`
+      == `[{"provider_id":3,"gross":50.00,"contribution":10.00,"net":40.00,"recovered":0.00,"payable":40.00}]`
     expect shown.json_at("held")
       == `[{"line_id":1,"reason":"overlapping"},{"line_id":3,"reason":"overlapping"}]`
     expect saved_payments().is_empty()

@@ -151,6 +151,12 @@ pub fn reverse_lines(line_ids: [Int]) -> Reply {
   admin().post("/reversals", reversal_body(line_ids))
 }
 
+// What was overpaid, recovered and repaid, and what's owed.
+pub fn Person.balance(self) -> Text {
+  reply = @client.get("/providers/{@id}/balance")
+  ["overpaid", "recovered", "repaid", "owed"].map(field => reply.text_at(field)).join(" ")
+}
+
 // Has a text for each item of the list at `path`, with those fields' values.
 pub fn summary(reply: Reply, path: Str, fields: [Str]) -> List<Text> {
   List.filled_by(reply.int_at("{path}.size"), i => {
