@@ -1,5 +1,6 @@
 // Plays random histories on the server and on a plain model, which shares no code with it. This is
 // what checks the loading and saving on either side of the proved settlement.
+import json
 import keys { KeyChecks }
 import random { Rng }
 import server/scenarios { Reply }
@@ -52,17 +53,26 @@ data Entry {
 
 fn Entry.is_in(self, month: Str) -> Bool { dates[@day].text.starts_with(month) }
 
+fn Entry.month(self) -> Text { dates[@day].text[..7] }
+fn Entry.is_gone(self) -> Bool { @status is :withdrawn | :reversed }
+
 fn Entry.meets(self, other: Entry) -> Bool {
   @child == other.child and @day == other.day and @from < other.to and other.from < @to
 }
 
 data Terms { id: Int, hours: Int, absences: Int }
 
+// A provider's money, in cents. `shares` has their part of each month's contribution.
+data Purse { shares: Map<Text, Int> = Map(), owed: Int = 0, payable: Int = 0, repaid: Int = 0 }
+
+fn Purse.share(self, month: Str) -> Int { @shares.get(month) else 0 }
+
 data Model {
   parent: Person,
   providers: List<Person>,
   terms: List<List<Terms>>,
   entries: List<Entry> = [],
+  purses: List<Purse> = [Purse {}, Purse {}],
 }
 
 fn Model.award_body(self, award: Int, terms: Terms) -> AwardBody {
@@ -106,9 +116,8 @@ fn line_id(at: Int) -> Int { at + 2 }
 fn Model.submit(edit self, entry: Entry) {
   kind = if entry.is_absent { "absent" } else { "attended" }
   line = "{dates[entry.day].text} {entry.from}:00-{entry.to}:00 {kind}"
-  is_repeat = @entries.any(
-    own => own.provider == entry.provider and own.status != :withdrawn and own.meets(entry)
-  )
+  is_repeat =
+    @entries.any(own => own.provider == entry.provider and not own.is_gone() and own.meets(entry))
   reply = @providers[entry.provider].submit(entry.child + 1, [line])
   expect reply.status() == if is_repeat { 409 } else { 201 }
   if not is_repeat { @entries.push(entry) }
@@ -122,9 +131,14 @@ fn Model.set_status(edit self, at: Int, status: Status) {
     else => @parent.dispute([line_id(at)])
   }
 
-  is_refused = status != entry.status and (entry.paid_hours > 0 or entry.status == :withdrawn)
+  is_refused = if entry.is_gone() {
+    status != :withdrawn
+  } else {
+    status != entry.status and entry.paid_hours > 0
+  }
+
   expect reply.status() == if is_refused { 409 } else { 204 }
-  if not is_refused { @entries[at].status = status }
+  if not is_refused and not entry.is_gone() { @entries[at].status = status }
 }
 
 fn Model.raise_award(edit self, child: Int, award: Int) {
@@ -173,7 +187,12 @@ fn cents_at(reply: Reply, path: Str) -> Int {
 }
 
 fn Model.pay(edit self, month: Str) {
-  expect admin().post("/families/1/months/{month}/payments", "").status() == 200
+  paid = admin().post("/families/1/months/{month}/payments", "")
+  expect paid.status() == 200
+  for i in 0..paid.int_at("payment_ids.size") {
+    @receive(month, admin().get("/payments/{paid.int_at("payment_ids.{i}")}"))
+  }
+
   earliest_first =
     List.filled_by(@entries.size, at => at).sorted_by(at => (@entries[at].day, @entries[at].from))
   for at in earliest_first {
@@ -186,12 +205,74 @@ fn Model.pay(edit self, month: Str) {
   @check_payments(month)
 }
 
+// The model takes a payment's share as it's given, and check_payments tests the total.
+fn Model.receive(edit self, month: Str, reply: Reply) {
+  edit purse = @purses[if reply.int_at("payment.provider_id") == @providers[0].id { 0 } else { 1 }]
+  share = cents_at(reply, "payment.contribution")
+  net = cents_at(reply, "payment.gross") - share
+  recovered = min(net, purse.owed)
+  expect cents_at(reply, "payment.recovered") == recovered
+  expect cents_at(reply, "payment.payable") == net - recovered
+  purse.shares.get_or_insert(month, 0) += share
+  purse.owed -= recovered
+  purse.payable += net - recovered
+}
+
+// The lines share a provider and a month.
+fn Model.reverse(edit self, picked: [Int]) {
+  reply = scenes.reverse_lines(picked.map(at => line_id(at)))
+  if picked.any(at => @entries[at].paid_hours == 0) {
+    expect reply.text_at("code") == "not_paid"
+    return
+  }
+
+  (own, month) = (@entries[picked[0]].provider, @entries[picked[0]].month())
+  earned_before = @earned(month, own)
+  for at in picked {
+    @entries[at] = Entry { ..@entries[at], status: :reversed, paid_hours: 0 }
+  }
+
+  other = 1 - own
+  excess = max(@purses[own].share(month) - @earned(month, own) * 100, 0)
+  moved = min(excess, @earned(month, other) * 100 - @purses[other].share(month))
+  expect reply.int_at("adjustments.size") == if moved > 0 { 2 } else { 1 }
+  @adjust(reply, "adjustments.0", own, month, (@earned(month, own) - earned_before) * 100, -excess)
+  if moved > 0 { @adjust(reply, "adjustments.1", other, month, 0, moved) }
+  @check_payments(month)
+}
+
+fn Model.adjust(
+  edit self,
+  reply: Reply,
+  path: Str,
+  provider: Int,
+  month: Str,
+  gross: Int,
+  share: Int,
+) {
+  expect reply.int_at("{path}.provider_id") == @providers[provider].id
+  expect ["gross", "contribution", "net"].map(field => cents_at(reply, "{path}.{field}"))
+    == [gross, share, gross - share]
+  @purses[provider].shares.get_or_insert(month, 0) += share
+  @purses[provider].owed += share - gross
+}
+
+fn Model.repay(edit self, provider: Int, cents: Int) {
+  path = "/providers/{@providers[provider].id}/repayments"
+  reply = admin().post(path, json.object().put("amount", Usd.units(cents)).finish())
+  edit purse = @purses[provider]
+  expect reply.status() == if cents > purse.owed { 409 } else { 201 }
+  if cents > purse.owed { return }
+  purse.owed -= cents
+  purse.repaid += cents
+}
+
 fn Model.check_lines(self, month: Str) {
   page = @parent.client.get("/months/{month}/lines")
   expect page.int_at("items.size") == @entries.count(entry => entry.is_in(month))
   for i in 0..page.int_at("items.size") {
     entry = @entries[page.int_at("items.{i}.id") - line_id(0)]
-    is_owed = entry.status != :withdrawn and entry.from + entry.paid_hours < entry.to
+    is_owed = not entry.is_gone() and entry.from + entry.paid_hours < entry.to
     expect page.int_at("items.{i}.paid_minutes") == entry.paid_hours * 60
     expect page.json_at("items.{i}").contains("held_because") == is_owed
   }
@@ -207,15 +288,30 @@ fn Model.check_lines(self, month: Str) {
   }
 }
 
+// The total of a field over one provider's items in a list.
+fn total(page: Reply, provider: Person, field: Str) -> Int {
+  List
+    .filled_by(page.int_at("items.size"), i => "items.{i}")
+    .filter(item => page.int_at("{item}.provider_id") == provider.id)
+    .sum(item => cents_at(page, "{item}.{field}"))
+}
+
 fn Model.check_payments(self, month: Str) {
-  page = @parent.client.get("/months/{month}/payments")
-  items = List.filled_by(page.int_at("items.size"), i => "items.{i}")
+  pages = ["payments", "adjustments"].map(list => @parent.client.get("/months/{month}/{list}"))
   for at, provider in @providers {
-    own = items.filter(item => page.int_at("{item}.provider_id") == provider.id)
-    expect own.sum(item => cents_at(page, "{item}.gross")) == @earned(month, at) * 100
+    purse = @purses[at]
+    expect pages[..].sum(page => total(page, provider, "gross")) == @earned(month, at) * 100
+    expect pages[..].sum(page => total(page, provider, "contribution")) == purse.share(month)
+    expect 0 <= purse.share(month) <= @earned(month, at) * 100
+
+    // What the provider is left with is what their unreversed care earned, less their shares.
+    owed = cents_at(admin().get("/providers/{provider.id}/balance"), "owed")
+    expect owed == purse.owed
+    expect purse.payable - purse.repaid - owed
+      == months.sum(each => @earned(each, at) * 100 - purse.share(each))
   }
 
-  expect items.sum(item => cents_at(page, "{item}.contribution"))
+  expect @purses.sum(purse => purse.share(month))
     == min(model_contribution(month), @earned(month, 0) + @earned(month, 1)) * 100
 }
 
@@ -242,12 +338,40 @@ fn Model.take_step(edit self, edit rng: Rng) {
   }
 }
 
+// Mostly these are paid lines, and sometimes one is repeated or isn't paid.
+fn Model.reverse_some(edit self, edit rng: Rng) {
+  all = List.filled_by(@entries.size, at => at)
+  first = rng.choice(all.filter(at => @entries[at].paid_hours > 0)) else return
+  alike = all.filter(
+    at => @entries[at].provider == @entries[first].provider
+      and @entries[at].is_in(@entries[first].month())
+  )
+
+  var picked: List<Int> = [first]
+  for at in alike {
+    if rng.below(if @entries[at].paid_hours > 0 { 3 } else { 12 }) == 0 { picked.push(at) }
+  }
+
+  @reverse(picked)
+}
+
 test "the lines and payments of any history are those of a plain model" (seed: u16) {
-  set_time_limit(2m)
+  set_time_limit(4m)
   with_rules(() => {
     var rng = random.new(seed)
     var model = set_up(edit rng)
     for _ in 0..50 { model.take_step(edit rng) }
+    for month in months { model.pay(month) }
+
+    // Now that there's something to reverse, reversals and checks come among the other steps.
+    for _ in 0..40 {
+      match rng.below(10) {
+        0 | 1 => model.reverse_some(edit rng)
+        2 => model.repay(rng.below(2), 1 + rng.below(3000))
+        else => model.take_step(edit rng)
+      }
+    }
+
     for month in months { model.pay(month) }
   })
 }
