@@ -45,6 +45,39 @@ test "another family can't tell what care a child had, or what it cost, even at 
   })
 }
 
+test "a parent can't tell what their provider owes for another family's care" {
+  set_time_limit(5m)
+  two_worlds.run(with_rules, worlds => {
+    (lee, kim) = (add_shared_child("lee"), add_household("kim", contribution: 10))
+    _ = AwardBody { provider_ids: [lee.center.id] }.add_for(kim.child_id)
+    lee.attend(lee.center, [
+      "2027-02-01 08:00-09:00",
+      "2027-02-01 09:00-14:00",
+      "2027-02-02 08:00-09:00",
+    ])
+    _ = lee.pay("2027-02")
+
+    // The center owes nothing in one world, and 30 in the other.
+    _ = worlds.secretly_either(
+      owner: lee.center.client,
+      outsiders: [kim.parent.client, lee.home.client],
+      () => scenes.reverse_lines([1]),
+      () => scenes.reverse_lines([3]),
+    )
+
+    kims = scenes.SharedChild {
+      ..lee,
+      family_id: kim.id,
+      child_id: kim.child_id,
+      parent: kim.parent,
+    }
+
+    kims.attend(lee.center, ["2027-02-02 12:00-13:00"])
+    _ = kims.pay("2027-02")
+    worlds.also_get(month_paths + ["/payments/2", "/providers/{lee.center.id}/balance"])
+  })
+}
+
 test "a provider isn't shown the times or the pay of the child's other provider" {
   set_time_limit(5m)
   two_worlds.run(with_rules, worlds => {

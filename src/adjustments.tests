@@ -1,4 +1,5 @@
 import keys { KeyChecks }
+import tasks
 import server/scenarios { Reply }
 import ./scenes {
   AwardBody, SharedChild, add_person, add_shared_child, admin, reversal_body, reverse_lines,
@@ -225,5 +226,56 @@ test "one reversal may span a family's children, but not families or months" {
     expect reply.json_at("adjustments.0.line_ids") == "[1,2]"
     expect reply.text_at("adjustments.0.made_at").starts_with("2027-03-01T09:")
     expect client.post("/reversals", body).body == reply.body
+  })
+}
+
+test "a line that three caseworkers reverse at once is taken back once" {
+  with_rules(() => {
+    lee = pay_shared_days()
+    expect tasks.map_index(3, _ => reverse_lines([1]).status()).sorted() == [201, 409, 409]
+    expect lee.center.balance() == "30.00 0.00 0.00 30.00"
+  })
+}
+
+test "two providers who are reversed at once each give back just what they were paid" {
+  with_rules(() => {
+    lee = pay_shared_days()
+    expect tasks.map_index(2, i => reverse_lines([2 * i + 1, 2 * i + 2]).status()) == [201, 201]
+    expect lee.center.balance() == "30.00 0.00 0.00 30.00"
+    expect lee.home.balance() == "35.00 0.00 0.00 35.00"
+    expect admin().get("/families/1/months/2026-11").text_at("deducted") == "0.00"
+  })
+}
+
+test "a reversal that races a payment for the same date comes wholly before or after it" {
+  with_rules(() => {
+    lee = add_shared_child("lee", contribution: 13)
+    lee.attend(lee.center, ["2026-11-02 08:00-12:00"])
+    _ = lee.pay("2026-11")
+    lee.attend(lee.center, ["2026-11-02 13:00-15:00"])
+
+    head_start = 30ms * each(-5..=5)
+    statuses = tasks.map_index(2, i => {
+      scenarios.wait(max(if i == 0 { head_start } else { -head_start }, 0ms))
+      if i == 0 { reverse_lines([1]).status() } else { lee.pay("2026-11").status() }
+    })
+
+    expect statuses == [201, 200]
+    expect (saved_payments()[1], lee.center.balance()) is (
+      "center 20.00 0.00",
+      "20.00 0.00 0.00 20.00",
+    ) | ("center 30.00 13.00", "17.00 17.00 0.00 0.00")
+  })
+}
+
+test "whatever fails during a reversal, trying again takes it back once" {
+  set_time_limit(5m)
+  with_rules(() => {
+    lee = pay_shared_days()
+    first = simulate(() => reverse_lines([1, 2]))
+    if first.end is not :status(201) { expect reverse_lines([1, 2]).status() is 201 | 409 }
+    expect summary(admin().get("/months/2026-11/adjustments"), "items", ["provider_id", "net"])
+      == ["3 -30.00", "4 -30.00"]
+    expect lee.center.balance() == "30.00 0.00 0.00 30.00"
   })
 }

@@ -3,6 +3,7 @@ import keys { KeyChecks }
 import sql
 import server/scenarios
 import server/test_db
+import ./main
 import ./scenes { AwardBody, SharedChild, add_shared_child, admin, usual_rules, with_rules }
 
 with scenarios, Keys, KeyChecks = scenes.test_keys()
@@ -302,5 +303,45 @@ test "a payment recovers what's owed, and no more" {
     expect Forged { ..day, recovered: 20 }.refusal() == "saved"
     expect Forged { ..day, line_id: 5, recovered: 1 }.refusal().contains("recovers_what_is_owed")
     expect refusal_of_repaying(lee.center.id, 1).contains("repayment_was_owed")
+  })
+}
+
+// A month as the server saved it before there were reversals, with one date paid in two pieces.
+const rows_before_reversals: Sql = """
+  insert into account (name, role, provider_kind) values ('Acorn', 'provider', 'center');
+  insert into office_rules values ('2026-01-01', jsonb_build_object(
+    'full_day_minutes', 300, 'division', 'proportional',
+    'center', jsonb_build_object('part_day', 30, 'full_day', 50),
+    'home', jsonb_build_object('part_day', 20, 'full_day', 35)));
+  insert into family (name, contribution) values ('Lee', 13);
+  insert into child (family_id, name) values (1, 'Mia');
+  insert into award values (default, 1, '2026-01-01', '2026-12-31', 40, 10);
+  insert into approval values (1, 2);
+  insert into line (child_id, provider_id, date, start_minute, end_minute, kind, status) values
+    (1, 2, '2026-11-02', 480, 720, 'attended', 'confirmed'),
+    (1, 2, '2026-11-02', 780, 900, 'attended', 'confirmed')
+  """
+
+const first_old_payment: Sql = """
+  with paid as (insert into payment values (default, 1, '2026-11-01', 2, 30, 13)),
+    days as (insert into paid_day values (1, 1, '2026-11-02', 240, 'part', 30))
+  insert into span values (1, 1, 1, 1, 2, '2026-11-02', 480, 720, 'attended')
+  """
+
+const second_old_payment: Sql = """
+  with paid as (insert into payment values (default, 1, '2026-11-01', 2, 20, 0)),
+    days as (insert into paid_day values (2, 1, '2026-11-02', 360, 'full', 20))
+  insert into span values (2, 2, 1, 1, 2, '2026-11-02', 780, 900, 'attended')
+  """
+
+test "payments from before there were reversals recovered nothing, and can be reversed" {
+  old_steps = Migrations.steps[..28]
+  inserts = [rows_before_reversals, first_old_payment, second_old_payment]
+  test_db.run(main.main, old_steps, inserts: inserts, () => {
+    expect scenes.summary(admin().get("/months/2026-11/payments"), "items", [
+      "recovered", "payable",
+    ]) == ["0.00 17.00", "0.00 20.00"]
+    expect scenes.summary(scenes.reverse_lines([1]), "adjustments", ["gross", "net"])
+      == ["-20.00 -20.00"]
   })
 }
