@@ -1,6 +1,7 @@
 #!/usr/bin/env python3
 """Runs two copies of the built server on one database, and pays the fullest months that the limits
-allow for a child: ten providers, each with eight lines on every date, at the highest rate."""
+allow for a child: ten providers, each with eight lines on every date, at the highest rate. Then
+it reverses as many lines as one request may, for a family with five children."""
 import calendar
 import json
 import os
@@ -57,6 +58,15 @@ def add_person(**fields):
     return id, call("POST", f"/accounts/{id}/token")["token"]
 
 
+def add_child(family, providers):
+    child = call("POST", f"/families/{family}/children", {"name": "Mia"})["id"]
+    call("POST", f"/children/{child}/awards", {
+        "first_day": "0001-01-01", "last_day": "9999-12-31", "weekly_hours": 168,
+        "paid_absences": 366, "provider_ids": [id for id, _ in providers],
+    })
+    return child
+
+
 def clock(minute):
     return f"{minute // 60:02}:{minute % 60:02}"
 
@@ -82,11 +92,7 @@ def check():
     providers = [add_person(role="provider", provider_kind="center") for _ in range(10)]
     family = call("POST", "/families",
                   {"name": "Lee", "parent_ids": [parent], "contribution": RATE})["id"]
-    child = call("POST", f"/families/{family}/children", {"name": "Mia"})["id"]
-    call("POST", f"/children/{child}/awards", {
-        "first_day": "0001-01-01", "last_day": "9999-12-31", "weekly_hours": 168,
-        "paid_absences": 366, "provider_ids": [id for id, _ in providers],
-    })
+    child = add_child(family, providers)
     for month in [7, 8]:
         fill_month(child, parent_token, providers, month)
 
@@ -105,6 +111,43 @@ def check():
         assert len(call("GET", f"/payments/{payments[0]['id']}")["days"]) == 31
         assert [line["paid_minutes"] for line in all_items(f"/months/{month}/lines")] == [18] * 2480
         assert all_items(f"/months/{month}/flagged-lines") == []
+
+    check_reversal(family, child, parent_token, providers)
+
+
+def check_reversal(family, child, parent_token, providers):
+    """One provider has 1,240 lines in July, and 1,000 are reversed through both servers at once."""
+    provider = providers[0][0]
+    for _ in range(4):
+        sibling = add_child(family, providers)
+        fill_month(sibling, parent_token, providers[:1], 7)
+    call("POST", f"/families/{family}/months/2025-07/payments")
+    lines = [line for line in all_items("/months/2025-07/lines") if line["provider_id"] == provider]
+    ids = [line["id"] for line in lines]
+
+    def reverse(port, line_ids):
+        body = {"line_ids": line_ids, "reason": "\U0001F600" * 500}
+        try:
+            return call("POST", "/reversals", body, port=port)["adjustments"]
+        except AssertionError as refusal:
+            assert "not_paid" in str(refusal), refusal
+            return []
+
+    with ThreadPoolExecutor() as pool:
+        made = sum(pool.map(lambda port: reverse(port, ids[:1000]), PORTS), [])
+    assert [(each["gross"], each["contribution"]) for each in made] == [(-125 * RATE, 0)]
+
+    # With the rest gone, the nine others take over the share.
+    made = reverse(PORTS[0], ids[1000:])
+    assert [each["provider_id"] for each in made] == [id for id, _ in providers]
+    assert sum(round(each["contribution"] * 100) for each in made[1:]) == RATE * 10
+    assert len(all_items("/months/2025-07/adjustments")) == 11
+
+    fill_month(child, parent_token, providers[:1], 7)
+    [payment] = call("POST", f"/families/{family}/months/2025-07/payments")["payment_ids"]
+    assert call("GET", f"/payments/{payment}")["payment"]["recovered"] == 31 * RATE
+    call("POST", f"/providers/{provider}/repayments", {"amount": 124 * RATE - RATE // 10})
+    assert call("GET", f"/providers/{provider}/balance")["owed"] == 0
 
 
 servers = [
