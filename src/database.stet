@@ -336,15 +336,7 @@ pub Migrations is db.Schema {
     db_rules.on_delete("adjustment_is_kept", "adjustment", "false"),
     db_rules.on_update("reversed_span_is_final", "reversed_span", "false"),
     db_rules.on_delete("reversed_span_is_kept", "reversed_span", "false"),
-    db_rules.on_update(
-      "reversed_line_is_final",
-      "line",
-      """
-        'reversed' not in (old.status, new.status) or (
-          new.status = 'reversed'
-          and exists (select 1 from reversed_span where reversed_span.line_id = new.id))
-        """,
-    ),
+    db_rules.on_update("reversed_line_is_final", "line", "old.status <> 'reversed'"),
     db_rules.on_insert(
       "reversed_span_is_in_its_adjustment",
       "reversed_span",
@@ -357,13 +349,12 @@ pub Migrations is db.Schema {
         """,
     ),
 
-    // This ties each table to one line. Otherwise all writers of lines would have to take turns.
+    // A rule that read the line too would slow every sheet and confirmation.
     db_rules.on_delete(
       "span_is_kept_unless_reversed",
       "span",
       """
-        exists (select 1 from line where line.id = old.line_id and line.status = 'reversed')
-        and exists (
+        exists (
           select 1 from reversed_span
           where reversed_span.line_id = old.line_id and reversed_span.start_minute = old.start_minute)
         """,

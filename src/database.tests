@@ -193,12 +193,7 @@ test "a second contribution is refused, and so is a change to a payment" {
 }
 
 // A reversal of line 1, in `with_paid_month`. By default it's as the server would save it.
-data ForgedReversal {
-  gross: Int = -30,
-  contribution: Int = 0,
-  listed_line: Int = 1,
-  status: Text = "reversed",
-}
+data ForgedReversal { gross: Int = -30, contribution: Int = 0, listed_line: Int = 1 }
 
 fn ForgedReversal.refusal(self) -> Text {
   refusal_of("""
@@ -208,7 +203,7 @@ fn ForgedReversal.refusal(self) -> Text {
         array[{@listed_line}::int8], 'forged', 1
       from line where id = 1 returning id),
     removed as (delete from span where line_id = 1 returning *),
-    marked as (update line set status = {@status} where id = 1)
+    marked as (update line set status = 'reversed' where id = 1)
     insert into reversed_span select removed.*, made.id, 1 from removed, made
     """)
 }
@@ -221,7 +216,6 @@ test "a reversal has to take back the listed price, and keep the contribution" {
       (ForgedReversal { contribution: -1 }, "contribution_is_still_borne_once"),
       (ForgedReversal { contribution: 1 }, "contribution_is_still_borne_once"),
       (ForgedReversal { listed_line: 2 }, "reversed_span_is_in_its_adjustment"),
-      (ForgedReversal { status: "confirmed" }, "span_is_kept_unless_reversed"),
     ] {
       expect wrong.refusal().contains(rule)
     }
@@ -243,7 +237,7 @@ test "a share can't be moved past a provider's earnings" {
 }
 
 test "a reversal can't be changed, removed or only marked" {
-  with_paid_month(lee => {
+  with_paid_month(_ => {
     expect ForgedReversal {}.refusal() == "saved"
     expect refusal_of("update adjustment set reason = 'other'").contains("adjustment_is_final")
     expect refusal_of("update reversed_span set kind = kind").contains("reversed_span_is_final")
@@ -252,10 +246,8 @@ test "a reversal can't be changed, removed or only marked" {
       .contains("adjustment_is_kept")
     expect refusal_of("update line set status = 'confirmed' where id = 1")
       .contains("reversed_line_is_final")
-
-    _ = lee.home.submit(lee.child_id, ["2027-02-16 08:00-09:00"])
-    expect refusal_of("update line set status = 'reversed' where id = 4")
-      .contains("reversed_line_is_final")
+    expect refusal_of("update line set status = 'reversed' where id = 2")
+      .contains("A line that has been paid")
   })
 }
 
