@@ -5,8 +5,10 @@ care, and shares one child's hours and paid absences among several providers.
 
 Caseworkers enter awards, providers submit attendance, and parents confirm it. Paying a month pays
 what's confirmed and within the award, and deducts the family's contribution. A month can be paid
-again when lines come in late, and then only what's new is paid. The service records payments, and
-doesn't move money. NOTES.md has the rules in detail, and the open questions.
+again when lines come in late, and then only what's new is paid. Staff can reverse lines that were
+wrongly paid, and the overpayment is recovered from the provider's later payments, or repaid by check.
+The service records payments, and doesn't move money: the office sends each one's `payable`.
+NOTES.md has the rules in detail, and the open questions.
 
 **A child who is entered twice is paid twice.** The service takes each record for a different child,
 with its own award, so check `GET /children` before you add one.
@@ -14,7 +16,8 @@ with its own award, so check `GET /children` before you add one.
 ## Running it
 
 Build it with `stet build`, and run `tmp/main` with these settings. It creates its own tables, on
-Postgres 14 or later. Any number of copies can share one database.
+Postgres 14 or later. Any number of copies can share one database. To upgrade from a build that has
+no reversals, stop all of its copies first. It won't start on that database again.
 
 | Setting | |
 |-|-|
@@ -76,7 +79,7 @@ write that repeats an `Idempotency-Key` header gets the first reply, unless it m
 | `GET /families/:id/months/:month` | Staff | Previews what would be paid and held |
 | `POST /families/:id/months/:month/payments` | Staff | Pays one family's month |
 | `POST /months/:month/runs`, `GET /runs/:id` | Staff | Pays every family's, in the background. It's done once `waiting` is 0 |
-| `GET /months/:month/payments` | Anyone | Lists payments. Filter by `family_id` or `provider_id` |
+| `GET /months/:month/payments` | Anyone | Lists payments. Parents aren't shown `recovered` or `payable`. Filter by `family_id` or `provider_id` |
 | `GET /payments/:id` | Anyone | Shows a payment, with its part days and full days |
 | `POST /reversals` | Staff | Reverses paid `line_ids`, for a `reason`, and returns the `adjustments` |
 | `GET /months/:month/adjustments` | Anyone | Lists adjustments. Filter by `family_id` or `provider_id` |
@@ -87,7 +90,8 @@ write that repeats an `Idempotency-Key` header gets the first reply, unless it m
 ## What's proved, and what isn't
 
 These are **proved** of the payments and holds that are worked out for a family's month (`settle`),
-whatever its awards, lines, rules and earlier payments:
+whatever its awards, lines, rules and earlier payments. They count the care that it's given as paid,
+and leaving reversed care out of that is only tested.
 - No minute of a child's care is paid twice, to one provider or to two.
 - Each minute that's paid is on a confirmed line. It's paid to that line's provider, whom an award
   approves on that date.
@@ -95,7 +99,7 @@ whatever its awards, lines, rules and earlier payments:
   providers together. If a week or a year has several awards, that's the largest of them. That each
   line also fits its own award, counting the care up to its date, is proved one step earlier, of
   `allot`.
-- Every line that isn't withdrawn is paid in full or held, and the reason for each hold is true.
+- Every line that isn't withdrawn or reversed is paid in full or held, and the reason for each hold is true.
 - A provider gets one payment, which is the sum of its days. It has one day for each child and date.
 - A date is a full day exactly when it reaches the office's minutes, and earns the office's rate for
   that kind of day and provider. If it's paid in pieces, they come to that rate.
@@ -105,32 +109,54 @@ whatever its awards, lines, rules and earlier payments:
   bears nothing until all who earned more, or as much with an older account, have given up theirs.
   Both compare only the providers who are being paid together, and not the month's earlier payments.
 
+These are **proved** of the adjustments that are worked out for a reversal (`price_dates` and
+`adjust`), given the minutes that stay paid and what each provider has earned and borne:
+- The lines' provider is left with the listed price of those minutes, and keeps their share as far as
+  that goes.
+- Each other adjustment only raises a share, by no more than that provider earned less what they bore.
+- The shares come to what they did before, as far as the earnings now go.
+- No `net` rises, and together they fall by no more than the reversal took off the earnings.
+- The excess is divided as the month's `division` says, by earnings less share. That's proved one
+  step earlier, of `spread`.
+
+Given a provider's balance, it's **proved** that a payment recovers no more than its `net` or than
+is owed, and leaves nothing payable while a debt remains (`recovery_from`).
+
 **The proofs stop there.** They don't cover loading the right records, saving the result, who
 gets the last hours or absences when there aren't enough, or that neither of two overlapping lines
 is paid. They're about a calculation that returns, and don't rule out a panic, which pays nothing.
 
 **Checked at run time,** before each calculation: no provider, child or child's line is loaded twice,
-no approved provider is missing, and a child's awards don't overlap.
+no approved provider is missing, and a child's awards don't overlap. No share is negative or above
+its provider's earnings, no balance is below 0, and a reversal doesn't raise what was earned.
 
-**Checked by the database** as each payment is saved, whichever program saves it:
+**Checked by the database** as each record is saved, whichever program saves it, counting only care
+that isn't reversed:
 - No minute is paid twice, and only confirmed and approved time is paid.
 - No week or year is above the largest award that paid in it.
 - A day's minutes are those paid on its provider's lines, and its kind and amount follow the rules in
   force. It's in a payment for its own family and month, and a payment is the sum of its days.
-- The contribution is deducted once a month.
+- The contribution is borne once a month, counting payments and adjustments.
+- An adjustment leaves its provider with the listed price of their care, and a share within that.
+- A payment recovers the lesser of its `net` and what's owed, and a repayment is at most what's owed.
 
-After that, a payment, its days and its minutes can't be changed, and a paid line stays confirmed.
-The database doesn't stop plain SQL from changing that line's times, or the rules and contribution
-that it was paid under.
+After that, a payment, its days, an adjustment and a repayment can't be changed. Paid minutes can be
+freed only for a line that an adjustment lists. Until then the line stays confirmed, and once it's
+reversed it stays so. The database doesn't stop plain SQL from changing a paid line's times, or the
+rules and contribution that it was paid under.
 
 **Only tested:**
 - Loading and saving, that the earliest care is paid first, that overlapping lines are both held, and
   the list of flagged lines. Random histories of requests are compared with a plain model.
+- That a reversal frees its minutes, hours and absence, and that a provider's `payable` total, less
+  repayments and what they owe, is what their unreversed care earned less their shares. The same
+  histories check those.
 - That care which would all be paid on time is all paid, in whatever order it comes.
 - Who may see and change what. Every route is tried as other families, as each role, and as a parent
   who has left. Replies to another family, and to the child's other provider, are compared between
-  two worlds whose private records differ. NOTES.md says what can still be inferred.
+  two worlds whose private records or debts differ. NOTES.md says what can still be inferred.
 - That no request changes a paid month's rules or contribution, and that a month with no rules can
   always be given some.
 - That no request panics or breaks a database rule, by a search with 128 seeds.
-- Simultaneous requests, and a sample of the crashes and faults that can happen during a run.
+- Simultaneous requests, and a sample of the crashes and faults that can happen during a run or a
+  reversal.
