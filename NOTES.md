@@ -1,11 +1,14 @@
 # Notes
 
 ## Open questions about the spec
-- **How is a mistyped repayment put right?** The ticket doesn't say. Here a repayment is final, so
-  one that's too large, or entered for the wrong provider, forgives that much of a debt.
-- **Should a share that a reversal moved go back, once a corrected line is paid?** Here it doesn't,
-  just as a provider who is paid late shares nothing. So correcting one provider's times can leave
-  another with the whole contribution to collect from the family.
+- **May a correction add minutes to a confirmed line, without the parent being asked?** The ticket
+  says that a line keeps its status. But then a provider could have one hour confirmed, correct it to
+  ten and be paid for a full day, against rule 5. So here a confirmed line that's corrected to start
+  earlier or end later than the parent confirmed takes the new times, and goes back to `unconfirmed`,
+  even if staff correct it. Every other correction keeps the status.
+- **Should a confirmation say which times the parent saw?** It has only ids, so it's for each line's
+  times when it arrives. If a line is corrected between the parent's reading and confirming it, they
+  confirm times that they haven't seen. They can dispute it until it's paid.
 
 ## Rules that must always hold
 Rules 1 to 6 count only care that hasn't been reversed.
@@ -25,6 +28,10 @@ Rules 1 to 6 count only care that hasn't been reversed.
 9. A provider's `payable` total, less repayments and what they owe, equals what their unreversed
    care earned less their shares of contributions.
 10. A payment or an adjustment never changes once it's made.
+11. A line's times never change once any of it is paid, even when the correction and the payment come
+    at once.
+12. The times that were first submitted are never lost.
+13. A provider can correct only their own lines.
 
 ## Other rules
 - Dates and times are on the office's wall clock, even on a night when the clocks change, so 00:00
@@ -33,13 +40,14 @@ Rules 1 to 6 count only care that hasn't been reversed.
 - A child is the caseworker's record, so one who is entered twice is treated as two children.
 - A sheet is refused whole if a line hasn't ended, is outside the provider's approved dates, or
   overlaps one of that provider's own that hasn't been withdrawn or reversed.
-- A line can't be edited. Its provider withdraws it and submits another, which needs confirming.
+- Only a line's times can be corrected. To change its date or kind, its provider withdraws it and
+  submits another, which needs confirming.
 - A line that overlaps only an unconfirmed one is flagged, but still paid. A disputed line isn't
   paid and holds up no other. A parent may change their mind until any of the line is paid. After
   that they can't dispute even its unpaid rest, and only a reversal puts it right.
 - When two confirmed lines overlap, neither is paid for any of its minutes until one is disputed,
-  withdrawn or reversed. One that was paid before the other was confirmed stays paid until it's
-  reversed.
+  withdrawn, reversed or corrected. One that was paid before the other was confirmed or corrected
+  stays paid until it's reversed.
 - A paid absence uses weekly hours, and can overlap another line, just as attendance does.
 - The allowance of absences counts the child's dates in a calendar year. A day away from two
   providers spends one, and both are paid. An award from July to June can pay its allowance twice,
@@ -69,16 +77,32 @@ Rules 1 to 6 count only care that hasn't been reversed.
   or for that family for a contribution, even if all of it has since been reversed. So once a later
   month is paid, an earlier one can get its own only if a change was already entered in between.
 - A provider is told the ids of the lines that overlap theirs, but not whose they are or their times.
-  They can still find those times, by submitting lines and seeing which overlap. A hold tells them
-  that the hours or absences have run out. Their share of the contribution, an adjustment to it and
-  their payment's id hint at what the others earned. Ids count up, so anyone can tell roughly how
-  many records the office has.
+  They can still find those times, by submitting or correcting lines and seeing which overlap. A hold
+  tells them that the hours or absences have run out. Their share of the contribution, an adjustment
+  to it and their payment's id hint at what the others earned. Ids count up, so anyone can tell
+  roughly how many records the office has.
 - `ADMIN_TOKEN` can only be revoked by changing the setting.
 - A family has up to 10 parents, an award 10 providers, and a provider 8 lines for a child on one
-  date. A sheet has up to 248 lines, and a confirmation, dispute or reversal 1,000 ids, counting
-  repeats. A rate or a contribution is at most 1,000,000.
+  date. A sheet has up to 248 lines, and a confirmation, dispute, correction or reversal 1,000 ids,
+  counting repeats. A rate or a contribution is at most 1,000,000.
 - There's no limit on lines that are submitted and then withdrawn, and each stays in the parent's
   list. An admin can revoke the provider's token.
+
+### Corrections
+- Staff, or the lines' own provider, give lines a new `start`, a new `end` or both. A repeated id
+  counts once, and the lines needn't share a provider, child or month. A parent gets 403, and a
+  request with neither time 400.
+- The request is refused whole for the first of these that's true of any line: it's unknown or another
+  provider's (404), it's withdrawn or reversed (409 `withdrawn`), it has paid minutes (409
+  `already_paid`), it wouldn't end after it starts (400), it wouldn't have ended yet (409 `not_ended`),
+  and, once all are corrected, it would overlap another of its provider's as a sheet can't (409
+  `duplicate_line`).
+- A line keeps its id, date, kind and status, and any time that's left out. The one exception is a
+  confirmed line that would reach outside the times that it had when it became confirmed. That goes
+  back to `unconfirmed`, and stays so until the parent answers, even if it's corrected back.
+- While either time differs from the one first submitted, a line is listed with `submitted_start` and
+  `submitted_end`. The times in between, and who corrected them, aren't kept.
+- Correcting pays nobody, and a line keeps its `held_because` until its month is paid again.
 
 ### Reversals and debts
 - Staff reverse lines with a reason of up to 500 characters that isn't blank. A repeated id counts
@@ -94,12 +118,15 @@ Rules 1 to 6 count only care that hasn't been reversed.
   that month. The excess moves at once to the others who were paid for that family's month. It's
   divided by the month's `division`, weighing each by their earnings less their share, and never
   exceeding that. What they can't bear falls on the month's later payments.
+- A share that a reversal moved doesn't move back, even once a line that replaces the reversed one is
+  paid. So another provider can be left with the whole contribution to collect from the family.
 - A reversal makes an adjustment for the lines' provider, even if nothing changes, and then one for
   each provider whose share rose, oldest account first. Only the first has the `reason` and the
   `line_ids`, which are in ascending order. The family's parents see them all.
 - A provider owes the office each fall in their `net`. Every later payment, for any family or month,
   has `recovered`, the lesser of its `net` and what they then owe, and `payable`, which is the rest.
   Parents are shown neither.
-- A repayment is above 0, and at most what's owed (409 `more_than_owed`).
+- A repayment is above 0, and at most what's owed (409 `more_than_owed`). It's final, so one that's
+  too large, or entered for the wrong provider, forgives that much of a debt.
 - Only staff and that provider see a balance. Anyone else gets 404, as does a balance or a repayment
   for an id that isn't a provider's.

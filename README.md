@@ -13,6 +13,9 @@ NOTES.md has the rules in detail, and the open questions.
 **A child who is entered twice is paid twice.** The service takes each record for a different child,
 with its own award, so check `GET /children` before you add one.
 
+**A repayment is final.** One that's too large, or entered for the wrong provider, forgives that much
+of a debt and can't be undone, so check the provider and the amount before you record it.
+
 ## Running it
 
 Build it with `stet build`, and run `tmp/main` with these settings. It creates its own tables, on
