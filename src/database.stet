@@ -497,6 +497,41 @@ pub Migrations is db.Schema {
           - (select coalesce(sum(amount), 0) from repayment where provider_id = new.provider_id))
         """,
     ),
+
+    // These are null until a line is first corrected.
+    db.step(
+      "add_line_submitted_times",
+      """
+        alter table line
+          add column submitted_start_minute integer,
+          add column submitted_end_minute integer,
+          add check ((submitted_start_minute is null) = (submitted_end_minute is null))
+        """,
+    ),
+    db_rules.on_update(
+      "submitted_times_are_kept",
+      "line",
+      """
+        coalesce(new.submitted_start_minute, new.start_minute)
+          = coalesce(old.submitted_start_minute, old.start_minute)
+        and coalesce(new.submitted_end_minute, new.end_minute)
+          = coalesce(old.submitted_end_minute, old.end_minute)
+        """,
+    ),
+
+    // This covers the times too, since a second rule that read the spans would slow confirmations.
+    // A correction is refused before it gets here, so the message needn't mention one.
+    db_rules.on_update(
+      "paid_line_is_final_v2",
+      "line",
+      """
+        (new.status = old.status
+          and new.start_minute = old.start_minute and new.end_minute = old.end_minute)
+        or not exists (select 1 from span where span.line_id = new.id)
+        """,
+      message: "A line that has been paid can't be disputed or withdrawn.",
+    ),
+    db_rules.drop("paid_line_is_final"),
   ]
 }
 

@@ -298,6 +298,39 @@ test "a payment recovers what's owed, and no more" {
   })
 }
 
+// Sets a line's times, and records the submitted ones as the server does.
+fn refusal_of_correcting(line_id: Int, start: Int, end: Int) -> Text {
+  refusal_of("""
+    update line set start_minute = {start}, end_minute = {end},
+      submitted_start_minute = coalesce(submitted_start_minute, start_minute),
+      submitted_end_minute = coalesce(submitted_end_minute, end_minute)
+    where id = {line_id}
+    """)
+}
+
+test "a paid line's times can't change, even once it's reversed" {
+  with_paid_month(_ => {
+    expect refusal_of_correcting(1, 481, 720).contains("A line that has been paid")
+    expect refusal_of_correcting(1, 480, 719).contains("A line that has been paid")
+    expect ForgedReversal {}.refusal() == "saved"
+    expect refusal_of_correcting(1, 480, 719).contains("reversed_line_is_final")
+  })
+}
+
+test "the times that were first submitted can't be lost" {
+  with_paid_month(lee => {
+    _ = lee.home.submit(lee.child_id, ["2027-02-16 08:00-09:00"])
+    rule = "submitted_times_are_kept"
+    expect refusal_of("update line set start_minute = 481 where id = 4").contains(rule)
+    expect refusal_of("update line set end_minute = 539 where id = 4").contains(rule)
+    expect refusal_of_correcting(4, 481, 539) == "saved"
+    expect refusal_of("update line set submitted_start_minute = 481 where id = 4").contains(rule)
+    expect refusal_of("update line set submitted_end_minute = 539 where id = 4").contains(rule)
+    expect refusal_of("update line set submitted_start_minute = null, submitted_end_minute = null")
+      .contains(rule)
+  })
+}
+
 // A month as the server saved it before there were reversals, with one date paid in two pieces.
 const rows_before_reversals: Sql = """
   insert into account (name, role, provider_kind) values ('Acorn', 'provider', 'center');
