@@ -532,6 +532,20 @@ pub Migrations is db.Schema {
       message: "A line that has been paid can't be disputed or withdrawn.",
     ),
     db_rules.drop("paid_line_is_final"),
+
+    // The times that a parent last confirmed or disputed. One who answered before this step saw the
+    // submitted times. An older build wouldn't record them.
+    db.step(
+      "add_line_reviewed_times",
+      """
+        alter table line
+          add column reviewed_start_minute integer,
+          add column reviewed_end_minute integer,
+          add constraint every_minute_was_confirmed check (status <> 'confirmed' or (
+            start_minute >= coalesce(reviewed_start_minute, submitted_start_minute, start_minute)
+            and end_minute <= coalesce(reviewed_end_minute, submitted_end_minute, end_minute)))
+        """,
+    ).block_rollback(),
   ]
 }
 

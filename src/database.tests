@@ -331,6 +331,18 @@ test "the times that were first submitted can't be lost" {
   })
 }
 
+test "a confirmed line can't reach outside the times that the parent confirmed" {
+  with_paid_month(lee => {
+    _ = lee.home.submit(lee.child_id, ["2027-02-16 08:00-09:00"])
+    expect refusal_of_correcting(4, 470, 530) == "saved"
+    expect lee.parent.confirm([4]).status() == 204
+    expect refusal_of_correcting(4, 469, 530).contains("every_minute_was_confirmed")
+    expect refusal_of_correcting(4, 470, 531).contains("every_minute_was_confirmed")
+    expect refusal_of_correcting(4, 471, 529) == "saved"
+    expect refusal_of_correcting(4, 470, 530) == "saved"
+  })
+}
+
 // A month as the server saved it before there were reversals, with one date paid in two pieces.
 const rows_before_reversals: Sql = """
   insert into account (name, role, provider_kind) values ('Acorn', 'provider', 'center');

@@ -42,7 +42,8 @@ fn set_status(parent: Parent, edit tx: Tx, ids: [Int], status: Status) {
   }
 
   tx.execute("""
-    update {parent.lines()} set status = {status}, status_by = {parent.id}, status_at = now()
+    update {parent.lines()} set status = {status}, status_by = {parent.id}, status_at = now(),
+      reviewed_start_minute = start_minute, reviewed_end_minute = end_minute
     where id = any({ids}) and status <> {status}
     """)
 }
