@@ -62,6 +62,23 @@ pub Parent is verbs.Caller<Text> {
   }
 }
 
+// Staff, or a provider, who may reach only their own lines.
+pub check Corrector { pub id: Int, is_staff: Bool }
+
+pub Corrector is verbs.Caller<Text> {
+  checks = ["not a parent"]
+
+  fn admit(take by: http.SignedIn<Text>, _given: (), edit _tx: verbs.NoDatabase) -> Corrector {
+    is_staff = match Role.all[by.role] {
+      :parent => fail error.forbidden("a parent can dispute a line, but not correct it")
+      :provider => false
+      :caseworker | :admin => true
+    }
+
+    Corrector { id: account_id(by.id), is_staff }
+  }
+}
+
 // Anyone who is signed in. Their role decides which rows they see.
 pub check Viewer { pub id: Int, role: Role }
 
@@ -220,12 +237,12 @@ pub fn Viewer.approvals(self) -> Rows<Approvals> {
 
 // ## Attendance
 
-// A line's content never changes, so what's paid is what the parent saw.
+// Only a line's times can be corrected. The database keeps them within what the parent confirmed.
 pub type Lines {}
 
 Lines is tables.Shared {
   name = "line"
-  fixed = ["child_id", "provider_id", "date", "start_minute", "end_minute", "kind"]
+  fixed = ["child_id", "provider_id", "date", "kind"]
 }
 
 fn lines_of_provider(id: Int) -> Writable<Lines, Everyone> {
@@ -239,6 +256,10 @@ fn lines_of_parent(id: Int) -> Writable<Lines, Everyone> {
 pub fn Office.lines(self) -> Writable<Lines, Everyone> { Lines.rows() }
 pub fn Provider.lines(self) -> Writable<Lines, Everyone> { lines_of_provider(@id) }
 pub fn Parent.lines(self) -> Writable<Lines, Everyone> { lines_of_parent(@id) }
+
+pub fn Corrector.lines(self) -> Writable<Lines, Everyone> {
+  if @is_staff { Lines.rows() } else { lines_of_provider(@id) }
+}
 
 pub fn Viewer.lines(self) -> Rows<Lines> {
   match @role {

@@ -20,6 +20,7 @@ import ./adjustments
 import ./awards
 import ./balances
 import ./calendar { OfficeZone }
+import ./corrections
 import ./database
 import ./families
 import ./lines
@@ -35,6 +36,7 @@ fn add_routes(edit router: http.Router<Text>) {
   awards.add_routes(edit router)
   sheets.add_routes(edit router)
   lines.add_routes(edit router)
+  corrections.add_routes(edit router)
   payments.add_routes(edit router)
   adjustments.add_routes(edit router)
   balances.add_routes(edit router)

@@ -31,6 +31,7 @@ fn set_up_family(name: Str) -> Customer {
   _ = parent.client.get("/months/2027-02/lines")
   _ = parent.dispute([sheet.int_at("line_ids.0")])
   _ = center.client.delete("/lines/{sheet.int_at("line_ids.1")}")
+  _ = center.correct([sheet.int_at("line_ids.2")], start: "08:30", end: "11:30")
   do_office_work(name, family)
   _ = center.client.get("/providers/{center.id}/balance")
   for path in [
@@ -65,7 +66,7 @@ fn set_up_family(name: Str) -> Customer {
         "POST PUT DELETE /accounts/* /rules/:month /confirmations /disputes /children/:id/sheets",
       ),
       (parent.client, "POST PUT DELETE /* except /confirmations /disputes"),
-      (center.client, "POST PUT DELETE /* except /children/:id/sheets /lines/:id"),
+      (center.client, "POST PUT DELETE /* except /children/:id/sheets /lines/:id /corrections"),
     ],
     never_changes: [
       ([center.client], "select * from line where provider_id <> {center.id}"),

@@ -116,6 +116,21 @@ pub fn Person.dispute(self, line_ids: [Int]) -> Reply {
   @client.post("/disputes", json.object().put("line_ids", line_ids).finish())
 }
 
+fn correction_body(line_ids: [Int], start: Str?, end: Str?) -> Text {
+  var body = json.object().put("line_ids", line_ids)
+  if start is some(time) { body = body.put("start", time) }
+  if end is some(time) { body = body.put("end", time) }
+  body.finish()
+}
+
+pub fn Person.correct(self, line_ids: [Int], start: Str? = none, end: Str? = none) -> Reply {
+  @client.post("/corrections", correction_body(line_ids, start, end))
+}
+
+pub fn correct_lines(line_ids: [Int], start: Str? = none, end: Str? = none) -> Reply {
+  admin().post("/corrections", correction_body(line_ids, start, end))
+}
+
 pub fn with_rules(scene: fn()) {
   with_server(() => {
     expect admin().put("/rules/2026-01", usual_rules).status() == 204

@@ -1,0 +1,109 @@
+// Staff and providers correct the times of lines that haven't been paid.
+import error
+import json { Json }
+import sql { Row }
+import time { Date }
+import server/db { Tx }
+import server/http
+import server/verbs { Verbs }
+import ./access { Corrector }
+import ./calendar { ClockTime, Minute }
+import ./care { LineIds, Status }
+
+pub fn add_routes(edit router: http.Router<Text>) { router.change("POST /corrections", correct) }
+
+data Correction is Json { line_ids: LineIds, start: ClockTime? = none, end: ClockTime? = none }
+  where start is not none or end is not none, "must have a start, an end or both"
+
+// Transactions are serializable, so a payment at the same moment comes wholly before or after this.
+fn correct(corrector: Corrector, edit tx: Tx, correction: Correction) {
+  ids = correction.line_ids
+  (start, end) = (correction.start?.minute, correction.end?.minute)
+  proposed = tx.all<Proposed>("""
+    select id, date, status,
+      coalesce({start}::int, start_minute) as start_minute,
+      coalesce({end}::int, end_minute) as end_minute,
+      coalesce(reviewed_start_minute, submitted_start_minute, start_minute) as reviewed_start,
+      coalesce(reviewed_end_minute, submitted_end_minute, end_minute) as reviewed_end,
+      exists (select 1 from {access.paid_minutes()} paid where line_id = line.id) as is_paid
+    from {corrector.lines()} where id = any({ids}) order by id
+    """)
+
+  if proposed.size != Set.of(ids).size { fail error.not_found() }
+  check_can_be_corrected(proposed)
+
+  // Only care that a parent confirmed is paid, so they're asked again about any more than that.
+  grown = proposed.filter(line => line.adds_unconfirmed_minutes()).map(line => line.id)
+  tx.execute("""
+    update {corrector.lines()}
+    set status = 'unconfirmed', status_by = {corrector.id}, status_at = now()
+    where id = any({grown})
+    """)
+
+  tx.execute("""
+    update {corrector.lines()} set
+      start_minute = coalesce({start}::int, start_minute),
+      end_minute = coalesce({end}::int, end_minute),
+      submitted_start_minute = coalesce(submitted_start_minute, start_minute),
+      submitted_end_minute = coalesce(submitted_end_minute, end_minute)
+    where id = any({ids})
+    """)
+
+  // This needs all of the new times in place. Failing undoes them.
+  check_no_duplicates(corrector, edit tx, ids)
+}
+
+// A line with the times that it would have.
+data Proposed is Row {
+  id: Int,
+  date: Date,
+  status: Status,
+  start_minute: Minute,
+  end_minute: Minute,
+  reviewed_start: Minute,
+  reviewed_end: Minute,
+  is_paid: Bool,
+}
+
+fn Proposed.adds_unconfirmed_minutes(self) -> Bool {
+  @status == :confirmed and (@start_minute < @reviewed_start or @end_minute > @reviewed_end)
+}
+
+// Each reason is tried on every line before the next is.
+fn check_can_be_corrected(lines: [Proposed]) {
+  if lines.first_where(line => line.status is :withdrawn | :reversed) is some(line) {
+    fail error.conflict("line {line.id} has been {line.status}", code: "withdrawn")
+  }
+
+  if lines.first_where(line => line.is_paid) is some(line) {
+    fail error.conflict("line {line.id} has paid minutes", code: "already_paid")
+  }
+
+  if lines.first_where(line => line.end_minute <= line.start_minute) is some(line) {
+    fail error.bad_request("line {line.id} must end after it starts")
+  }
+
+  now = calendar.now()
+  for line in lines {
+    if not calendar.has_passed(line.date, line.end_minute, now) {
+      fail error.conflict("line {line.id} wouldn't have ended yet", code: "not_ended")
+    }
+  }
+}
+
+// As in a sheet, a disputed line counts, and another provider's or another child's doesn't.
+fn check_no_duplicates(corrector: Corrector, edit tx: Tx, ids: [Int]) {
+  lines = corrector.lines().read_only()
+  duplicate = tx.one<Int>("""
+    select one.id from {lines} one
+    join {lines} other on other.child_id = one.child_id and other.date = one.date
+    where one.id = any({ids}) and other.id <> one.id and other.provider_id = one.provider_id
+      and other.status not in ('withdrawn', 'reversed')
+      and other.start_minute < one.end_minute and one.start_minute < other.end_minute
+    order by one.id limit 1
+    """)
+
+  if duplicate is some(id) {
+    fail error.conflict("line {id} would overlap another of its provider's", code: "duplicate_line")
+  }
+}

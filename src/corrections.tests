@@ -1,0 +1,178 @@
+import keys { KeyChecks }
+import server/scenarios { Reply }
+import ./scenes {
+  AwardBody, SharedChild, add_person, add_shared_child, admin, correct_lines, reverse_lines,
+  saved_payments, summary, with_rules,
+}
+
+with scenarios, Keys, KeyChecks = scenes.test_keys()
+
+fn lines_of_november() -> Reply { admin().get("/months/2026-11/lines") }
+
+fn times() -> List<Text> {
+  summary(lines_of_november(), "items", ["status", "start", "end"])
+}
+
+fn preview() -> Reply { admin().get("/families/1/months/2026-11") }
+
+// Only a 409 has a code.
+fn refusal(reply: Reply) -> Text {
+  if reply.status() == 409 { "409 {reply.text_at("code")}" } else { "{reply.status()}" }
+}
+
+test "a disputed line stays disputed when it's corrected" {
+  with_rules(() => {
+    lee = add_shared_child("lee")
+    lee.attend(lee.center, ["2026-11-02 08:00-17:00"])
+    _ = lee.parent.dispute([1])
+    expect lee.center.correct([1], end: "12:00").status() == 204
+    expect times() == ["disputed 08:00 12:00"]
+    expect lee.pay("2026-11").json_at("payment_ids") == "[]"
+
+    _ = lee.parent.confirm([1])
+    _ = lee.pay("2026-11")
+    expect saved_payments() == ["center 30.00 0.00"]
+  })
+}
+
+test "a shorter absence frees hours for another provider" {
+  with_rules(() => {
+    lee = add_shared_child("lee", weekly_hours: 10)
+    lee.attend(lee.center, ["2026-11-02 08:00-17:00 absent"])
+    lee.attend(lee.home, ["2026-11-03 08:00-13:00"])
+    expect summary(preview(), "owed", ["provider_id", "gross"]).sorted() == ["3 50.00", "4 20.00"]
+    expect summary(preview(), "held", ["line_id", "reason"]) == ["2 over_weekly_hours"]
+
+    expect add_person("wanda", :caseworker).correct([1], end: "13:00").status() == 204
+    expect lines_of_november().text_at("items.0.kind") == "absent"
+    _ = lee.pay("2026-11")
+    expect saved_payments() == ["center 50.00 0.00", "home 35.00 0.00"]
+    expect not lines_of_november().body.contains("held_because")
+  })
+}
+
+test "a paid or reversed line isn't corrected, nor another provider's" {
+  with_rules(() => {
+    lee = add_shared_child("lee", weekly_hours: 5)
+    lee.attend(lee.center, ["2026-11-02 08:00-17:00", "2026-11-03 08:00-17:00"])
+    _ = lee.pay("2026-11")
+    expect summary(lines_of_november(), "items", ["paid_minutes"]) == ["300", "0"]
+    before = lines_of_november().body
+    expect refusal(lee.center.correct([1, 2], end: "16:00")) == "409 already_paid"
+    expect lines_of_november().body == before
+    _ = reverse_lines([1])
+    expect refusal(lee.center.correct([1, 2], end: "16:00")) == "409 withdrawn"
+
+    expect lee.parent.correct([2], end: "16:00").status() == 403
+    expect lee.home.correct([2], end: "16:00").status() == 404
+    expect lee.center.correct([2]).status() == 400
+    expect lee.center.correct([2], end: "08:00").status() == 400
+    expect times()[1] == "confirmed 08:00 17:00"
+    expect lee.center.correct([2], end: "16:00").status() == 204
+    expect times() == ["reversed 08:00 17:00", "confirmed 08:00 16:00"]
+    expect lines_of_november().text_at("items.1.held_because") == "over_weekly_hours"
+  })
+}
+
+test "a provider's own lines can't come to overlap, or to end in the future" {
+  with_rules(() => {
+    lee = add_shared_child("lee")
+    _ = lee.center.submit(lee.child_id, ["2026-11-02 08:00-10:00", "2026-11-02 11:00-12:00"])
+    expect refusal(lee.center.correct([1, 2], end: "13:00")) == "409 duplicate_line"
+    expect refusal(lee.center.correct([1], end: "11:01")) == "409 duplicate_line"
+    expect times() == ["unconfirmed 08:00 10:00", "unconfirmed 11:00 12:00"]
+    expect lee.center.correct([1], end: "11:00").status() == 204
+
+    scenarios.move_clock(3h)  // to noon
+    _ = lee.center.submit(lee.child_id, ["2027-03-01 08:00-11:00"])
+    expect refusal(lee.center.correct([3], end: "13:00")) == "409 not_ended"
+    expect lee.center.correct([3], end: "12:00").status() == 204
+  })
+}
+
+test "a disputed line is in the way, but not one that's gone, or another provider's or child's" {
+  with_rules(() => {
+    (lee, kim) = (add_shared_child("lee"), add_shared_child("kim"))
+    _ = AwardBody { provider_ids: [lee.center.id] }.replace(kim.award_id)
+    lee.attend(lee.center, ["2026-11-02 06:00-07:00"])
+    _ = lee.pay("2026-11")
+    _ = reverse_lines([1])
+    lee.attend(lee.center, ["2026-11-02 07:00-08:00", "2026-11-02 08:00-12:00"])
+    lee.attend(lee.home, ["2026-11-02 12:00-17:00"])
+    kim.attend(lee.center, ["2026-11-02 12:00-17:00"])
+    _ = lee.parent.dispute([2])
+    expect refusal(correct_lines([3], start: "07:59")) == "409 duplicate_line"
+    expect times()[2] == "confirmed 08:00 12:00"
+    _ = admin().delete("/lines/2")
+    expect correct_lines([3, 4, 5], start: "00:00", end: "24:00").status() == 204
+  })
+}
+
+test "the first reason in the list refuses a request, whichever line it's true of" {
+  with_rules(() => {
+    lee = add_shared_child("lee")
+    _ = lee.center.submit(lee.child_id, [
+      "2026-11-02 08:00-09:00",  // It would run into the next.
+      "2026-11-02 10:00-11:00",
+      "2027-03-01 08:00-09:00",  // It's today's.
+      "2026-11-03 13:00-14:00",  // It starts after the new end.
+      "2026-11-04 08:00-09:00",
+      "2026-11-05 08:00-09:00",
+    ])
+
+    _ = lee.parent.confirm([5])
+    _ = lee.pay("2026-11")
+    _ = admin().delete("/lines/6")
+    for (ids, expected) in [
+      (List.filled_by(7, i => i + 1), "404"),
+      ([1, 3, 4, 5, 6], "409 withdrawn"),
+      ([1, 3, 4, 5], "409 already_paid"),
+      ([1, 3, 4], "400"),
+      ([1, 3], "409 not_ended"),
+      ([1], "409 duplicate_line"),
+    ] {
+      expect refusal(lee.center.correct(ids, end: "12:00")) == expected
+    }
+
+    expect refusal(lee.center.correct([5], start: "12:00", end: "11:00")) == "409 already_paid"
+    expect lee.home.correct([6], end: "12:00").status() == 404
+    expect lee.parent.correct([99]).status() == 403 and lee.center.correct([99]).status() == 400
+    expect correct_lines([2], end: "24:01").status() == 400
+    for (size, status) in [(0, 400), (1001, 400), (1000, 204)] {
+      expect correct_lines(List.filled(size, 2), end: "12:00").status() == status
+    }
+  })
+}
+
+test "minutes that the parent never confirmed aren't paid until they do" {
+  with_rules(() => {
+    lee = add_shared_child("lee")
+    lee.attend(lee.center, ["2026-11-02 08:00-09:00", "2026-11-03 08:00-17:00"])
+    by = if each(true, false) { lee.center } else { add_person("wanda", :caseworker) }
+    expect by.correct([1, 2], end: "13:00").status() == 204
+    expect times() == ["unconfirmed 08:00 13:00", "confirmed 08:00 13:00"]
+    _ = lee.pay("2026-11")
+    expect summary(lines_of_november(), "items", ["paid_minutes"]) == ["0", "300"]
+
+    _ = lee.parent.confirm([1])
+    _ = lee.pay("2026-11")
+    expect summary(lines_of_november(), "items", ["paid_minutes"]) == ["300", "300"]
+  })
+}
+
+test "a line stays confirmed anywhere within the times that the parent confirmed" {
+  with_rules(() => {
+    lee = add_shared_child("lee")
+    _ = lee.center.submit(lee.child_id, ["2026-11-02 07:00-17:00"])
+    _ = lee.center.correct([1], start: "08:00", end: "13:00")
+    _ = lee.parent.confirm([1])
+    _ = lee.center.correct([1], start: "09:00", end: "10:00")
+    _ = lee.center.correct([1], start: "08:00", end: "13:00")
+    expect times() == ["confirmed 08:00 13:00"]
+
+    // Neither makes it longer, or reaches outside what was submitted.
+    (start, end) = each(("07:59", "12:00"), ("09:00", "13:01"))
+    _ = lee.center.correct([1], start, end)
+    expect times() == ["unconfirmed {start} {end}"]
+  })
+}
