@@ -20,6 +20,73 @@ fn refusal(reply: Reply) -> Text {
   if reply.status() == 409 { "409 {reply.text_at("code")}" } else { "{reply.status()}" }
 }
 
+const all_times: List<Str> = ["status", "start", "end", "submitted_start", "submitted_end"]
+
+test "one request puts right a month of overlapping handovers" {
+  with_rules(() => {
+    lee = add_shared_child("lee", contribution: 13, weekly_hours: 50)
+    weekdays = List.filled_by(21, i => "2026-11-{(2 + i / 5 * 7 + i % 5).zero_pad(2)}")
+    for (provider, hours) in [(lee.center, "08:00-12:05"), (lee.home, "12:00-17:30")] {
+      lines = weekdays.map(date => "{date} {hours}")
+      lee.attend(provider, lines.map(line => line[..]))
+    }
+
+    flagged = "/months/2026-11/flagged-lines"
+    expect lee.pay("2026-11").json_at("payment_ids") == "[]"
+    expect admin().get(flagged).int_at("items.size") == 42
+
+    wanda = add_person("wanda", :caseworker)
+    expect wanda.correct(List.filled_by(21, i => i + 1), end: "12:00").status() == 204
+    expect admin().get(flagged).int_at("items.size") == 0 and saved_payments() == []
+    expect summary(lee.center.client.get("/months/2026-11/lines"), "items", all_times)
+      == List.filled(21, "confirmed 08:00 12:00 08:00 12:05")
+    homes = lee.home.client.get("/months/2026-11/lines")
+    expect homes.int_at("items.size") == 21 and not homes.body.contains("submitted_")
+
+    _ = lee.pay("2026-11")
+    expect saved_payments().sorted() == ["center 630.00 6.00", "home 735.00 7.00"]
+  })
+}
+
+test "a line that's corrected twice is listed with the times first submitted" {
+  with_rules(() => {
+    lee = add_shared_child("lee")
+    lee.attend(lee.center, ["2026-11-02 08:00-13:00"])
+    expect summary(preview(), "owed", ["gross"]) == ["50.00"]
+    expect lee.center.correct([1], start: "08:01").status() == 204
+    expect summary(preview(), "owed", ["gross"]) == ["30.00"]
+    expect summary(lines_of_november(), "items", all_times) == ["confirmed 08:01 13:00 08:00 13:00"]
+    expect lee.center.correct([1, 1], end: "12:00").status() == 204
+    expect summary(lines_of_november(), "items", all_times) == ["confirmed 08:01 12:00 08:00 13:00"]
+
+    _ = lee.pay("2026-11")
+    expect summary(admin().get("/payments/1"), "days", ["minutes", "amount"]) == ["239 30.00"]
+    _ = reverse_lines([1])
+    expect summary(lines_of_november(), "items", all_times) == ["reversed 08:01 12:00 08:00 13:00"]
+  })
+}
+
+test "a parent who hasn't answered yet confirms the corrected times" {
+  with_rules(() => {
+    lee = add_shared_child("lee")
+    _ = lee.home.submit(lee.child_id, ["2026-11-02 12:00-16:00"])
+    before = lines_of_november().body
+    expect lee.home.correct([1], start: "11:00", end: "15:00").status() == 204
+    expect lee.home.correct([1], start: "12:00", end: "16:00").status() == 204
+    expect lines_of_november().body == before and not before.contains("submitted_")
+
+    expect lee.home.correct([1], end: "17:00").status() == 204
+    for list in ["lines", "flagged-lines"] {
+      expect summary(lee.parent.client.get("/months/2026-11/{list}"), "items", all_times)
+        == ["unconfirmed 12:00 17:00 12:00 16:00"]
+    }
+
+    _ = lee.parent.confirm([1])
+    _ = lee.pay("2026-11")
+    expect saved_payments() == ["home 35.00 0.00"]
+  })
+}
+
 test "a disputed line stays disputed when it's corrected" {
   with_rules(() => {
     lee = add_shared_child("lee")

@@ -65,6 +65,8 @@ data LineRow is Row {
   date: Date,
   start_minute: Minute,
   end_minute: Minute,
+  submitted_start_minute: Minute,
+  submitted_end_minute: Minute,
   kind: LineKind,
   status: Status,
   overlapping: List<Int>,
@@ -79,6 +81,8 @@ data LineView is Json {
   date: Date,
   start: ClockTime,
   end: ClockTime,
+  submitted_start: ClockTime?,  // These two are shown while either time differs from them.
+  submitted_end: ClockTime?,
   kind: LineKind,
   status: Status,
   overlaps: List<Int>,  // The other lines that claim some of the same minutes.
@@ -87,6 +91,7 @@ data LineView is Json {
 }
 
 fn LineRow.view(self) -> LineView {
+  is_corrected = @start_minute != @submitted_start_minute or @end_minute != @submitted_end_minute
   LineView {
     id: @id,
     child_id: @child_id,
@@ -94,6 +99,12 @@ fn LineRow.view(self) -> LineView {
     date: @date,
     start: ClockTime { minute: @start_minute },
     end: ClockTime { minute: @end_minute },
+    submitted_start: if is_corrected {
+      ClockTime { minute: @submitted_start_minute }
+    } else {
+      none
+    },
+    submitted_end: if is_corrected { ClockTime { minute: @submitted_end_minute } } else { none },
     kind: @kind,
     status: @status,
     overlaps: @overlapping,
@@ -119,6 +130,8 @@ fn list_flagged(viewer: Viewer, month: Month, filter: Filter, paging: Paging) ->
 fn lines_in(viewer: Viewer, month: Month, filter: Filter) -> sql.Rows<LineRow> {
   var rows: sql.Rows<LineRow> = """
     select id, child_id, provider_id, date, start_minute, end_minute, kind, status, hold,
+      coalesce(submitted_start_minute, start_minute) as submitted_start_minute,
+      coalesce(submitted_end_minute, end_minute) as submitted_end_minute,
       array(
         select other_id from {access.overlaps()} pair where line_id = line.id order by other_id
       ) as overlapping,
