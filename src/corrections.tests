@@ -1,8 +1,8 @@
 import keys { KeyChecks }
 import server/scenarios { Reply }
 import ./scenes {
-  AwardBody, SharedChild, add_person, add_shared_child, admin, correct_lines, reverse_lines,
-  saved_payments, summary, with_rules,
+  AwardBody, SharedChild, add_person, add_shared_child, admin, correct_lines, outcome,
+  reverse_lines, saved_payments, summary, with_rules,
 }
 
 with scenarios, Keys, KeyChecks = scenes.test_keys()
@@ -14,11 +14,6 @@ fn times() -> List<Text> {
 }
 
 fn preview() -> Reply { admin().get("/families/1/months/2026-11") }
-
-// Only a 409 has a code.
-fn refusal(reply: Reply) -> Text {
-  if reply.status() == 409 { "409 {reply.text_at("code")}" } else { "{reply.status()}" }
-}
 
 const all_times: List<Str> = ["status", "start", "end", "submitted_start", "submitted_end"]
 
@@ -125,10 +120,10 @@ test "a paid or reversed line isn't corrected, nor another provider's" {
     _ = lee.pay("2026-11")
     expect summary(lines_of_november(), "items", ["paid_minutes"]) == ["300", "0"]
     before = lines_of_november().body
-    expect refusal(lee.center.correct([1, 2], end: "16:00")) == "409 already_paid"
+    expect outcome(lee.center.correct([1, 2], end: "16:00")) == "409 already_paid"
     expect lines_of_november().body == before
     _ = reverse_lines([1])
-    expect refusal(lee.center.correct([1, 2], end: "16:00")) == "409 withdrawn"
+    expect outcome(lee.center.correct([1, 2], end: "16:00")) == "409 withdrawn"
 
     expect lee.parent.correct([2], end: "16:00").status() == 403
     expect lee.home.correct([2], end: "16:00").status() == 404
@@ -145,14 +140,14 @@ test "a provider's own lines can't come to overlap, or to end in the future" {
   with_rules(() => {
     lee = add_shared_child("lee")
     _ = lee.center.submit(lee.child_id, ["2026-11-02 08:00-10:00", "2026-11-02 11:00-12:00"])
-    expect refusal(lee.center.correct([1, 2], end: "13:00")) == "409 duplicate_line"
-    expect refusal(lee.center.correct([1], end: "11:01")) == "409 duplicate_line"
+    expect outcome(lee.center.correct([1, 2], end: "13:00")) == "409 duplicate_line"
+    expect outcome(lee.center.correct([1], end: "11:01")) == "409 duplicate_line"
     expect times() == ["unconfirmed 08:00 10:00", "unconfirmed 11:00 12:00"]
     expect lee.center.correct([1], end: "11:00").status() == 204
 
     scenarios.move_clock(3h)  // to noon
     _ = lee.center.submit(lee.child_id, ["2027-03-01 08:00-11:00"])
-    expect refusal(lee.center.correct([3], end: "13:00")) == "409 not_ended"
+    expect outcome(lee.center.correct([3], end: "13:00")) == "409 not_ended"
     expect lee.center.correct([3], end: "12:00").status() == 204
   })
 }
@@ -168,7 +163,7 @@ test "a disputed line is in the way, but not one that's gone, or another provide
     lee.attend(lee.home, ["2026-11-02 12:00-17:00"])
     kim.attend(lee.center, ["2026-11-02 12:00-17:00"])
     _ = lee.parent.dispute([2])
-    expect refusal(correct_lines([3], start: "07:59")) == "409 duplicate_line"
+    expect outcome(correct_lines([3], start: "07:59")) == "409 duplicate_line"
     expect times()[2] == "confirmed 08:00 12:00"
     _ = admin().delete("/lines/2")
     expect correct_lines([3, 4, 5], start: "00:00", end: "24:00").status() == 204
@@ -198,10 +193,10 @@ test "the first reason in the list refuses a request, whichever line it's true o
       ([1, 3], "409 not_ended"),
       ([1], "409 duplicate_line"),
     ] {
-      expect refusal(lee.center.correct(ids, end: "12:00")) == expected
+      expect outcome(lee.center.correct(ids, end: "12:00")) == expected
     }
 
-    expect refusal(lee.center.correct([5], start: "12:00", end: "11:00")) == "409 already_paid"
+    expect outcome(lee.center.correct([5], start: "12:00", end: "11:00")) == "409 already_paid"
     expect lee.home.correct([6], end: "12:00").status() == 404
     expect lee.parent.correct([99]).status() == 403 and lee.center.correct([99]).status() == 400
     expect correct_lines([2], end: "24:01").status() == 400

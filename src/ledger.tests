@@ -49,7 +49,11 @@ data Entry {
   is_absent: Bool,
   status: Status = :unconfirmed,
   paid_hours: Int = 0,
+  submitted: (Int, Int),
+  confirmed_hours: List<Int> = [],
 }
+
+fn Entry.hours(self) -> List<Int> { List.filled_by(@to - @from, i => @from + i) }
 
 fn Entry.is_in(self, month: Str) -> Bool { dates[@day].text.starts_with(month) }
 
@@ -138,7 +142,56 @@ fn Model.set_status(edit self, at: Int, status: Status) {
   }
 
   expect reply.status() == if is_refused { 409 } else { 204 }
-  if not is_refused and not entry.is_gone() { @entries[at].status = status }
+  if is_refused or entry.is_gone() or status == entry.status { return }
+  @entries[at].status = status
+  @entries[at].confirmed_hours = if status == :confirmed { entry.hours() } else { [] }
+}
+
+fn clock(hour: Int) -> Text { "{hour.zero_pad(2)}:00" }
+
+// `by` is a provider, or none for staff. All of the model's dates have ended.
+fn Model.correct(edit self, by: Int?, picked: [Int], from: Int?, to: Int?) {
+  var after = @entries
+  for at in picked {
+    after[at].from = from else after[at].from
+    after[at].to = to else after[at].to
+  }
+
+  lines = picked.map(at => after[at])
+  expected = if by is some(provider) and lines.any(line => line.provider != provider) {
+    "404"
+  } else if lines.any(line => line.is_gone()) {
+    "409 withdrawn"
+  } else if lines.any(line => line.paid_hours > 0) {
+    "409 already_paid"
+  } else if lines.any(line => line.from >= line.to) {
+    "400"
+  } else if lines.any(line => {
+    after.count(own => own.provider == line.provider and not own.is_gone() and own.meets(line)) > 1
+  }) {
+    "409 duplicate_line"
+  } else {
+    "204"
+  }
+
+  ids = picked.map(at => line_id(at))
+  (start, end) = (from.map(hour => clock(hour)), to.map(hour => clock(hour)))
+  reply = if by is some(provider) {
+    @providers[provider].correct(ids, start, end)
+  } else {
+    scenes.correct_lines(ids, start, end)
+  }
+
+  expect scenes.outcome(reply) == expected
+  if expected != "204" { return }
+  for edit entry in after {
+    if entry.status == :confirmed
+        and entry.hours().any(hour => not entry.confirmed_hours.has(hour)) {
+      entry.status = :unconfirmed
+    }
+  }
+
+  @entries = after
 }
 
 fn Model.raise_award(edit self, child: Int, award: Int) {
@@ -275,6 +328,14 @@ fn Model.check_lines(self, month: Str) {
     is_owed = not entry.is_gone() and entry.from + entry.paid_hours < entry.to
     expect page.int_at("items.{i}.paid_minutes") == entry.paid_hours * 60
     expect page.json_at("items.{i}").contains("held_because") == is_owed
+    expect ["status", "start", "end"].map(field => page.text_at("items.{i}.{field}"))
+      == ["{entry.status}", clock(entry.from), clock(entry.to)]
+    if entry.submitted == (entry.from, entry.to) {
+      expect not page.json_at("items.{i}").contains("submitted_")
+    } else {
+      expect page.text_at("items.{i}.submitted_start") == clock(entry.submitted.0)
+      expect page.text_at("items.{i}.submitted_end") == clock(entry.submitted.1)
+    }
   }
 
   flagged = @parent.client.get("/months/{month}/flagged-lines")
@@ -319,12 +380,14 @@ fn Model.take_step(edit self, edit rng: Rng) {
   match rng.below(12) {
     0..=5 => {
       from = 10 + rng.below(9)
+      to = from + 1 + rng.below(5)
       @submit(Entry {
         child: if rng.below(4) == 0 { 1 } else { 0 },
         provider: rng.below(2),
         day: rng.below(dates.size),
         from,
-        to: from + 1 + rng.below(5),
+        to,
+        submitted: (from, to),
         is_absent: rng.below(3) == 0,
       })
 
@@ -355,12 +418,32 @@ fn Model.reverse_some(edit self, edit rng: Rng) {
   @reverse(picked)
 }
 
+// Mostly it's one of the newest lines, and its times move by an hour or not at all.
+fn Model.correct_some(edit self, edit rng: Rng) {
+  if @entries.is_empty() { return }
+  var picked: List<Int> = [@entries.size - 1 - rng.below(min(@entries.size, 3))]
+  while rng.below(3) == 0 { picked.push(rng.below(@entries.size)) }
+
+  first = copy @entries[picked[0]]
+  by: Int? = if rng.below(2) == 0 { first.provider } else { none }
+  (from, to) = (max(first.from - 1 + rng.below(3), 0), min(first.to - 1 + rng.below(3), 24))
+  match rng.below(3) {
+    0 => @correct(by, picked, from, none)
+    1 => @correct(by, picked, none, to)
+    else => @correct(by, picked, from, to)
+  }
+}
+
 test "the lines and payments of any history are those of a plain model" (seed: u16) {
   set_time_limit(4m)
   with_rules(() => {
     var rng = random.new(seed)
     var model = set_up(edit rng)
-    for _ in 0..50 { model.take_step(edit rng) }
+    for _ in 0..50 {
+      model.take_step(edit rng)
+      if rng.below(3) == 0 { model.correct_some(edit rng) }
+    }
+
     for month in months { model.pay(month) }
 
     // Now that there's something to reverse, reversals and checks come among the other steps.
@@ -370,6 +453,8 @@ test "the lines and payments of any history are those of a plain model" (seed: u
         2 => model.repay(rng.below(2), 1 + rng.below(3000))
         else => model.take_step(edit rng)
       }
+
+      if rng.below(4) == 0 { model.correct_some(edit rng) }
     }
 
     for month in months { model.pay(month) }

@@ -172,6 +172,11 @@ pub fn Person.balance(self) -> Text {
   ["overpaid", "recovered", "repaid", "owed"].map(field => reply.text_at(field)).join(" ")
 }
 
+// The reply's status, with its code if it's a 409.
+pub fn outcome(reply: Reply) -> Text {
+  if reply.status() == 409 { "409 {reply.text_at("code")}" } else { "{reply.status()}" }
+}
+
 // Has a text for each item of the list at `path`, with those fields' values.
 pub fn summary(reply: Reply, path: Str, fields: [Str]) -> List<Text> {
   List.filled_by(reply.int_at("{path}.size"), i => {
