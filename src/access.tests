@@ -104,6 +104,24 @@ test "a provider isn't shown the times or the pay of the child's other provider"
   })
 }
 
+test "a provider can't correct another's line, or tell how it was corrected" {
+  set_time_limit(5m)
+  two_worlds.run(with_rules, worlds => {
+    lee = add_shared_child("lee")
+    lee.attend(lee.center, ["2027-02-01 08:00-11:00"])
+    lee.attend(lee.home, ["2027-02-01 12:00-17:00"])
+    _ = worlds.secretly_either(
+      owner: lee.center.client,
+      outsiders: [lee.home.client],
+      () => lee.center.correct([1], start: "09:00"),
+      () => lee.center.correct([1], end: "12:00"),
+    )
+
+    expect lee.home.correct([1, 2], end: "13:00").status() == 404
+    worlds.also_get(month_paths)
+  })
+}
+
 test "a parent who has left the family sees none of it, and can't confirm or dispute" {
   with_rules(() => {
     lee = add_shared_child("lee")

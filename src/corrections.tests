@@ -1,4 +1,5 @@
 import keys { KeyChecks }
+import tasks
 import server/scenarios { Reply }
 import ./scenes {
   AwardBody, SharedChild, add_person, add_shared_child, admin, correct_lines, outcome,
@@ -236,5 +237,83 @@ test "a line stays confirmed anywhere within the times that the parent confirmed
     (start, end) = each(("07:59", "12:00"), ("09:00", "13:01"))
     _ = lee.center.correct([1], start, end)
     expect times() == ["unconfirmed {start} {end}"]
+  })
+}
+
+// Sends two requests at about the same time, in runs that give each a head start of several sizes.
+fn race(send: fn(Int) -> Reply) -> List<Text> {
+  head_start = 30ms * each(-5..=5)
+  tasks.map_index(2, i => {
+    scenarios.wait(max(if i == 0 { head_start } else { -head_start }, 0ms))
+    outcome(send(i))
+  })
+}
+
+test "a correction that races a payment comes wholly before it, or is refused" {
+  set_time_limit(2m)
+  with_rules(() => {
+    lee = add_shared_child("lee")
+    lee.attend(lee.center, ["2026-11-02 08:00-13:00"])
+    (end, if_first) = each(("12:00", "confirmed 12:00 240"), ("17:00", "unconfirmed 17:00 0"))
+    outcomes =
+      race(i => if i == 0 { lee.center.correct([1], end: end) } else { lee.pay("2026-11") })
+    line = summary(lines_of_november(), "items", ["status", "end", "paid_minutes"])[0]
+    if outcomes[0] == "204" {
+      expect outcomes[1] == "200" and line == if_first
+    } else {
+      expect outcomes == ["409 already_paid", "200"] and line == "confirmed 13:00 300"
+    }
+  })
+}
+
+test "two corrections of one line at once both count, and keep the submitted times" {
+  with_rules(() => {
+    lee = add_shared_child("lee")
+    lee.attend(lee.center, ["2026-11-02 08:00-13:00"])
+    expect race(i => {
+      if i == 0 {
+        lee.center.correct([1], start: "09:00")
+      } else {
+        correct_lines([1], end: "12:00")
+      }
+    }) == ["204", "204"]
+
+    expect summary(lines_of_november(), "items", all_times) == ["confirmed 09:00 12:00 08:00 13:00"]
+  })
+}
+
+test "a correction and another, or a sheet, can't both take the same gap" {
+  set_time_limit(2m)
+  with_rules(() => {
+    lee = add_shared_child("lee")
+    _ = lee.center.submit(lee.child_id, ["2026-11-02 08:00-10:00", "2026-11-02 11:00-12:00"])
+    is_sheet = each(true, false)
+    outcomes = race(i => {
+      if i == 0 { return correct_lines([1], end: "11:00") }
+      if is_sheet {
+        return lee.center.submit(lee.child_id, ["2026-11-02 10:00-11:00"])
+      }
+
+      lee.center.correct([2], start: "10:00")
+    })
+
+    expect outcomes.count(each => each == "409 duplicate_line") == 1
+    expect outcomes.count(each => each.starts_with("20")) == 1
+  })
+}
+
+test "whatever fails during a correction, it changes all of its lines or none" {
+  set_time_limit(5m)
+  with_rules(() => {
+    lee = add_shared_child("lee")
+    lee.attend(lee.center, ["2026-11-02 08:00-09:00", "2026-11-03 08:00-17:00"])
+    before = times()
+    first = simulate(() => correct_lines([1, 2], end: "13:00"))
+    if first.end is not :status(204) and times() == before {
+      expect correct_lines([1, 2], end: "13:00").status() == 204
+    }
+
+    expect summary(lines_of_november(), "items", all_times)
+      == ["unconfirmed 08:00 13:00 08:00 09:00", "confirmed 08:00 13:00 08:00 17:00"]
   })
 }

@@ -382,3 +382,22 @@ test "payments from before there were reversals recovered nothing, and can be re
       == ["-20.00 -20.00"]
   })
 }
+
+test "a line that was confirmed before there were corrections was confirmed as it was submitted" {
+  inserts = [rows_before_reversals, first_old_payment]
+  test_db.run(main.main, Migrations.steps[..28], inserts: inserts, () => {
+    path = "/months/2026-11/lines"
+    expect not admin().get(path).body.contains("submitted_")
+    expect scenes.correct_lines([1], end: "11:00").text_at("code") == "already_paid"
+    for (end, status) in [
+      ("14:00", "confirmed"),
+      ("15:00", "confirmed"),
+      ("15:01", "unconfirmed"),
+    ] {
+      expect scenes.correct_lines([2], end: end).status() == 204
+      expect admin().get(path).text_at("items.1.status") == status
+    }
+
+    expect admin().get(path).text_at("items.1.submitted_end") == "15:00"
+  })
+}
