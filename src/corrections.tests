@@ -240,9 +240,9 @@ test "a line stays confirmed anywhere within the times that the parent confirmed
   })
 }
 
-// Sends two requests at about the same time, in runs that give each a head start of several sizes.
-fn race(send: fn(Int) -> Reply) -> List<Text> {
-  head_start = 30ms * each(-5..=5)
+// Sends two requests at about the same time, in runs that give each up to five steps' head start.
+fn race(step: Duration, send: fn(Int) -> Reply) -> List<Text> {
+  head_start = step * each(-5..=5)
   tasks.map_index(2, i => {
     scenarios.wait(max(if i == 0 { head_start } else { -head_start }, 0ms))
     outcome(send(i))
@@ -256,7 +256,7 @@ test "a correction that races a payment comes wholly before it, or is refused" {
     lee.attend(lee.center, ["2026-11-02 08:00-13:00"])
     (end, if_first) = each(("12:00", "confirmed 12:00 240"), ("17:00", "unconfirmed 17:00 0"))
     outcomes =
-      race(i => if i == 0 { lee.center.correct([1], end: end) } else { lee.pay("2026-11") })
+      race(30ms, i => if i == 0 { lee.center.correct([1], end: end) } else { lee.pay("2026-11") })
     line = summary(lines_of_november(), "items", ["status", "end", "paid_minutes"])[0]
     if outcomes[0] == "204" {
       expect outcomes[1] == "200" and line == if_first
@@ -270,7 +270,7 @@ test "two corrections of one line at once both count, and keep the submitted tim
   with_rules(() => {
     lee = add_shared_child("lee")
     lee.attend(lee.center, ["2026-11-02 08:00-13:00"])
-    expect race(i => {
+    expect race(3ms, i => {
       if i == 0 {
         lee.center.correct([1], start: "09:00")
       } else {
@@ -288,7 +288,7 @@ test "a correction and another, or a sheet, can't both take the same gap" {
     lee = add_shared_child("lee")
     _ = lee.center.submit(lee.child_id, ["2026-11-02 08:00-10:00", "2026-11-02 11:00-12:00"])
     is_sheet = each(true, false)
-    outcomes = race(i => {
+    outcomes = race(3ms, i => {
       if i == 0 { return correct_lines([1], end: "11:00") }
       if is_sheet {
         return lee.center.submit(lee.child_id, ["2026-11-02 10:00-11:00"])
