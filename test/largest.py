@@ -1,7 +1,7 @@
 #!/usr/bin/env python3
 """Runs two copies of the built server on one database, and pays the fullest months that the limits
 allow for a child: ten providers, each with eight lines on every date, at the highest rate. Then
-it reverses as many lines as one request may, for a family with five children."""
+it reverses, and corrects, as many lines as one request may, for a family with five children."""
 import calendar
 import json
 import os
@@ -113,6 +113,7 @@ def check():
         assert all_items(f"/months/{month}/flagged-lines") == []
 
     check_reversal(family, child, parent_token, providers)
+    check_correction(family, parent_token, providers)
 
 
 def check_reversal(family, child, parent_token, providers):
@@ -148,6 +149,46 @@ def check_reversal(family, child, parent_token, providers):
     assert call("GET", f"/payments/{payment}")["payment"]["recovered"] == 31 * RATE
     call("POST", f"/providers/{provider}/repayments", {"amount": 124 * RATE - RATE // 10})
     assert call("GET", f"/providers/{provider}/balance")["owed"] == 0
+
+
+def check_correction(family, parent_token, providers):
+    """One server corrects 1,000 lines, and then does again while the other pays them."""
+    ids = []
+    for child in all_items("/children"):
+        for start, (_, token) in enumerate(providers):
+            lines = [{"date": f"2025-09-{day:02}", "start": clock(start), "end": "12:00"}
+                     for day in range(1, 21)]
+            ids += call("POST", f"/children/{child['id']}/sheets", {"lines": lines}, token)["line_ids"]
+    assert len(ids) == 1000
+    call("POST", "/confirmations", {"line_ids": ids}, parent_token)
+    call("POST", "/corrections", {"line_ids": ids, "start": "08:00"})
+
+    # The providers overlap, so each in turn gets an hour of their own. The last keeps 08:00 to 12:00.
+    lines = all_items("/months/2025-09/lines")
+    for hour, (provider, token) in enumerate(providers[:-1], 12):
+        own = [line["id"] for line in lines if line["provider_id"] == provider]
+        times = {"start": clock(hour * 60), "end": clock(hour * 60 + 60)}
+        call("POST", "/corrections", {"line_ids": own, **times}, token)
+    assert len(all_items("/months/2025-09/flagged-lines")) == 900
+
+    def correct():
+        try:
+            call("POST", "/corrections", {"line_ids": ids, "start": "09:00", "end": "10:00"})
+            return True
+        except AssertionError as refusal:
+            assert "already_paid" in str(refusal), refusal
+            return False
+
+    with ThreadPoolExecutor() as pool:
+        paying = pool.submit(call, "POST", f"/families/{family}/months/2025-09/payments", port=PORTS[1])
+        was_first = correct()
+        paying.result()
+
+    lines = all_items("/months/2025-09/lines")
+    assert {line["submitted_end"] for line in lines} == {"12:00"}
+    confirmed = [(line["start"], line["end"], line["paid_minutes"])
+                 for line in lines if line["status"] == "confirmed"]
+    assert confirmed == [("09:00", "10:00", 60) if was_first else ("08:00", "12:00", 240)] * 100
 
 
 servers = [
