@@ -10,6 +10,10 @@ wrongly paid, and the overpayment is recovered from the provider's later payment
 The service records payments, and doesn't move money: the office sends each one's `payable`.
 NOTES.md has the rules in detail, and the open questions.
 
+Until any of a line is paid, staff or its provider can correct its times, and the times first
+submitted are kept. The parent is asked again only if a confirmed line would reach outside the times
+that they confirmed. It's then `unconfirmed`, and on the list of flagged lines.
+
 **A child who is entered twice is paid twice.** The service takes each record for a different child,
 with its own award, so check `GET /children` before you add one.
 
@@ -20,7 +24,7 @@ of a debt and can't be undone, so check the provider and the amount before you r
 
 Build it with `stet build`, and run `tmp/main` with these settings. It creates its own tables, on
 Postgres 14 or later. Any number of copies can share one database. To upgrade from a build that has
-no reversals, stop all of its copies first. It won't start on that database again.
+no corrections, stop all of its copies first. It won't start on that database again.
 
 | Setting | |
 |-|-|
@@ -76,8 +80,9 @@ write that repeats an `Idempotency-Key` header gets the first reply, unless it m
 | `GET /children`, `GET /children/:id/awards` | Anyone | Lists them |
 | `POST /children/:id/sheets` | Provider | Submits `lines`. An absence has `"kind": "absent"` and its usual times |
 | `POST /confirmations`, `POST /disputes` | Parent | Confirms or disputes `line_ids` |
+| `POST /corrections` | Their provider, staff | Gives unpaid `line_ids` a new `start`, a new `end` or both |
 | `DELETE /lines/:id` | Its provider, staff | Withdraws a line |
-| `GET /months/:month/lines` | Anyone | Lists lines, with their `paid_minutes` and `held_because`. Filter by `child_id` or `provider_id` |
+| `GET /months/:month/lines` | Anyone | Lists lines, with their `paid_minutes` and `held_because`, and `submitted_start` and `submitted_end` while their times differ from those. Filter by `child_id` or `provider_id` |
 | `GET /months/:month/flagged-lines` | Anyone | The same, for those that overlap, or are unconfirmed or disputed |
 | `GET /families/:id/months/:month` | Staff | Previews what would be paid and held |
 | `POST /families/:id/months/:month/payments` | Staff | Pays one family's month |
@@ -136,6 +141,8 @@ its provider's earnings, no balance is below 0, and a reversal doesn't raise wha
 **Checked by the database** as each record is saved, whichever program saves it, counting only care
 that isn't reversed:
 - No minute is paid twice, and only confirmed and approved time is paid.
+- A confirmed line stays within the times that are recorded as confirmed, and the times first
+  submitted are never lost.
 - No week or year is above the largest award that paid in it.
 - A day's minutes are those paid on its provider's lines, and its kind and amount follow the rules in
   force. It's in a payment for its own family and month, and a payment is the sum of its days.
@@ -144,9 +151,9 @@ that isn't reversed:
 - A payment recovers the lesser of its `net` and what's owed, and a repayment is at most what's owed.
 
 After that, a payment, its days, an adjustment and a repayment can't be changed. Paid minutes can be
-freed only for a line that an adjustment lists. Until then the line stays confirmed, and once it's
-reversed it stays so. The database doesn't stop plain SQL from changing a paid line's times, or the
-rules and contribution that it was paid under.
+freed only for a line that an adjustment lists. Until then the line stays confirmed and keeps its
+times, and once it's reversed it can't change. The database doesn't stop plain SQL from changing the
+rules and contribution that a line was paid under, or the record of which times were confirmed.
 
 **Only tested:**
 - Loading and saving, that the earliest care is paid first, that overlapping lines are both held, and
@@ -154,12 +161,16 @@ rules and contribution that it was paid under.
 - That a reversal frees its minutes, hours and absence, and that a provider's `payable` total, less
   repayments and what they owe, is what their unreversed care earned less their shares. The same
   histories check those.
+- A correction's refusals and their order, which lines go back to `unconfirmed`, and how the
+  submitted times are listed. The same histories check those, apart from `not_ended`, which has
+  examples. Nothing about corrections is proved.
 - That care which would all be paid on time is all paid, in whatever order it comes.
-- Who may see and change what. Every route is tried as other families, as each role, and as a parent
-  who has left. Replies to another family, and to the child's other provider, are compared between
-  two worlds whose private records or debts differ. NOTES.md says what can still be inferred.
+- Who may see and change what, including that a provider corrects only their own lines. Every route
+  is tried as other families, as each role, and as a parent who has left. Replies to another family,
+  and to the child's other provider, are compared between two worlds whose private records or debts
+  differ. NOTES.md says what can still be inferred.
 - That no request changes a paid month's rules or contribution, and that a month with no rules can
   always be given some.
 - That no request panics or breaks a database rule, by a search with 128 seeds.
-- Simultaneous requests, and a sample of the crashes and faults that can happen during a run or a
-  reversal.
+- Simultaneous requests, and a sample of the crashes and faults that can happen during a run, a
+  reversal or a correction.

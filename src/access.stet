@@ -237,7 +237,8 @@ pub fn Viewer.approvals(self) -> Rows<Approvals> {
 
 // ## Attendance
 
-// Only a line's times can be corrected. The database keeps them within what the parent confirmed.
+// Only a line's times can be corrected. The database keeps a confirmed line within the times that
+// the parent confirmed.
 pub type Lines {}
 
 Lines is tables.Shared {
