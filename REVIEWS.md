@@ -1,0 +1,57 @@
+# Reviews
+
+## 2027-01-09, of e2925e9
+
+**No bug was found.** The cases under "For the owner" follow NOTES.md, but could hurt someone.
+
+### What was tried
+All of it was on the built server, with Postgres.
+- README.md's example, odd times, names, amounts, months and paging, and a time zone that's a date
+  behind UTC.
+- Reads and writes as another family, another provider, the child's other provider, and a stranger.
+- Writes repeated with an `Idempotency-Key` through a second server, up to a reversal of 1,000 lines.
+- 160 random histories of 300 steps through two servers, 60 of them with six callers at once. They mixed
+  sheets, answers, withdrawals, corrections, payments, reversals, repayments and amended awards, across
+  the ends of weeks, months, awards and a year. No minute was paid twice, no award was passed, each
+  contribution was borne once, and every price and balance added up.
+- Two runs and a caseworker paying the same 600 families, while sheets and corrections came in and a
+  third server was killed five times. Each family was paid once, and each debt recovered once.
+- Size. A run paid 2,000 families in 40 to 50 s. With 50,000 families and 2.2 million lines in a month,
+  it paid about 33 a second in its first minute, and an empty list of flagged lines took 8 s.
+
+### For the owner to decide
+Each was seen, with README.md's rates. Times are for November 2, 2026, unless they say otherwise.
+
+1. **A provider can undo a caseworker's correction, and nothing shows it.** The parent confirms Acorn's
+   08:00 to 17:00. A caseworker corrects it to end at 12:00, and the parent confirms it again (204).
+   Acorn corrects it back to 17:00. It's still confirmed, isn't flagged, has no `submitted_end`, and is
+   paid 50 and not 30. That follows NOTES.md's "the times that it had when it became confirmed", but
+   its open question says that a confirmation is for the times when it arrives. Should the second
+   confirmation count, or the caseworker's correction stand?
+2. **A parent can confirm hours that they never saw** (open in NOTES.md). They list Acorn's 08:00 to
+   09:00, Acorn corrects it to end at 18:00, and they confirm its id. It's paid 50, and a dispute then
+   gets 409. The provider controls the timing, so this gets around being asked again.
+3. **A correction can unconfirm a line, though the ticket says that it keeps its status** (open in
+   NOTES.md). A caseworker corrects a confirmed 08:00 to 12:05 to 07:55 to 12:00, and gets a plain 204.
+   Paying the month then gives Acorn nothing, until the parent answers again.
+4. **Paying a month before its overlaps are corrected can give their hours away.** The award has 10
+   hours. On Monday Acorn has 08:00 to 12:05 and Hana 12:00 to 17:30, and on Friday Hana has 07:00 to
+   17:00. Paying gives Friday all 10 hours. Once Monday is corrected, both of its lines are held as
+   `over_weekly_hours`. Acorn gets nothing, though its care came first.
+5. **A wrong rate or contribution can't be put right once its month is paid.** Even after all of a
+   family's November is reversed, changing its contribution for November, or for the unpaid October,
+   gets 409 `already_paid`. One payment to anyone fixes the month's rates too.
+6. **A child who changes family has to be entered twice,** since no route moves one. With a record in
+   each family, Acorn was paid 50 and Hana 35 for the same 08:00 to 17:00. README.md warns of a second
+   record, but here the way to avoid harm is to end the first award.
+
+These were asked before, and are now rules in NOTES.md. They behave as it says.
+- A July to June award with 2 absences paid 4, and its renewal then paid none that October.
+- With 10 absences until June and 2 from July, three in each month paid 3 or 5, by the order of payment.
+- Of two overlapping lines, the one that was confirmed and paid first kept its pay. Hana got nothing.
+- The week's last minute earned a whole part day.
+- The unpaid rest of a line that was cut short can't be disputed or corrected.
+- A reversal and a new line left Hana with the whole contribution, and owing the office 6.
+- A repayment that was entered twice, with no `Idempotency-Key`, counted twice and is final.
+- A provider found the minute at which another's care began, with 11 corrections that left no trace.
+- A provider put 744 withdrawn lines in the parent's list for one month.
