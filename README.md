@@ -97,42 +97,51 @@ write that repeats an `Idempotency-Key` header gets the first reply, unless it m
 
 ## What's proved, and what isn't
 
-These are **proved** of the payments and holds that are worked out for a family's month (`settle`),
-whatever its awards, lines, rules and earlier payments. They count the care that it's given as paid,
-and leaving reversed care out of that is only tested.
+These are **proved** of the calculation that pays a family's month (`settle`), whatever awards, lines,
+rules and earlier payments it's given:
 - No minute of a child's care is paid twice, to one provider or to two.
-- Each minute that's paid is on a confirmed line. It's paid to that line's provider, whom an award
-  approves on that date.
-- They never take a child's week past the award's hours, or the year past its absences, counting all
-  providers together. If a week or a year has several awards, that's the largest of them. That each
-  line also fits its own award, counting the care up to its date, is proved one step earlier, of
-  `allot`.
-- Every line that isn't withdrawn or reversed is paid in full or held, and the reason for each hold is true.
-- A provider gets one payment, which is the sum of its days. It has one day for each child and date.
-- A date is a full day exactly when it reaches the office's minutes, and earns the office's rate for
-  that kind of day and provider. If it's paid in pieces, they come to that rate.
-- What's left of the month's contribution is deducted to the cent, as far as the earnings go, and no
+- Each minute that's paid is on a line whose status is `confirmed`. It's paid to that line's provider,
+  whom an award approves on that date.
+- A child's paid hours in a week, and dates of paid absence in a calendar year, stay within the award,
+  counting all providers together. So an award from July to June can pay its absences twice.
+- If a week or a year has several awards, that limit is the largest of them. A line also has to fit its
+  own award when it's paid, counting the care that's already been paid up to its date. That part is
+  proved only of the step that picks the minutes (`allot`).
+- Every line that isn't withdrawn or reversed is paid in full, or the rest is held for a reason that's true.
+- Each time a month is paid, a provider gets at most one payment. It's the sum of its days, and has one
+  day for each child and date.
+- A child's date with a provider is a full day exactly when its paid minutes reach the office's
+  `full_day_minutes`. It earns the office's rate for that kind of day and provider, less the rate for
+  any of its minutes that were paid before.
+- What's left of the month's contribution is deducted to the cent, as far as the earnings go. No
   provider's share is negative or more than they earned.
 - A `proportional` share is less than a cent from the exact one. Under `largest_first`, a provider
-  bears nothing until all who earned more, or as much with an older account, have given up theirs.
-  Both compare only the providers who are being paid together, and not the month's earlier payments.
+  bears nothing until all who earned more, or as much with an older account, have given up all of
+  their earnings. Both compare only the providers who are being paid together, and not the month's
+  earlier payments.
 
-These are **proved** of the adjustments that are worked out for a reversal (`price_dates` and
-`adjust`), given the minutes that stay paid and what each provider has earned and borne:
-- The lines' provider is left with the listed price of those minutes, and keeps their share as far as
-  that goes.
-- Each other adjustment only raises a share, by no more than that provider earned less what they bore.
-- The shares come to what they did before, as far as the earnings now go.
+These are **proved** of the calculations for a reversal (`price_dates` and `adjust`), given the minutes
+that stay paid, and each provider's earnings and share of the contribution:
+- The lines' provider is left with the office's rates for those minutes, and keeps their share as far
+  as those earnings cover it.
+- Each other adjustment only raises a share, by no more than that provider's earnings less their share.
+- The shares add up to what they did before, as far as the earnings now go.
 - No `net` rises, and together they fall by no more than the reversal took off the earnings.
-- The excess is divided as the month's `division` says, by earnings less share. That's proved one
-  step earlier, of `spread`.
+- The share that moves is divided as the month's `division` says, weighing each of the other providers
+  once, by their earnings less their share. That's proved only of the step that divides it (`spread`).
 
 Given a provider's balance, it's **proved** that a payment recovers no more than its `net` or than
 is owed, and leaves nothing payable while a debt remains (`recovery_from`).
 
-**The proofs stop there.** They don't cover loading the right records, saving the result, who
-gets the last hours or absences when there aren't enough, or that neither of two overlapping lines
-is paid. They're about a calculation that returns, and don't rule out a panic, which pays nothing.
+**The proofs stop there.** They don't cover:
+- Loading the right records, and saving the result. The calculations trust what they're told about
+  which care is paid and not reversed, how much of the contribution has been deducted, and what's owed.
+  So that the contribution is deducted just once a month also rests on the database's check, below.
+- That the parent saw a confirmed line's times. A confirmation has only ids, so it covers a correction
+  that was made after they last looked.
+- Who gets the last hours or absences when there aren't enough, or that neither of two overlapping
+  lines is paid.
+- That a calculation finishes without a panic. One that panics pays nothing.
 
 **Checked at run time,** before each calculation: no provider, child or child's line is loaded twice,
 no approved provider is missing, and a child's awards don't overlap. No share is negative or above
