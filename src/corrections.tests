@@ -21,9 +21,8 @@ const all_times: List<Str> = ["status", "start", "end", "submitted_start", "subm
 test "one request puts right a month of overlapping handovers" {
   with_rules(() => {
     lee = add_shared_child("lee", contribution: 13, weekly_hours: 50)
-    weekdays = List.filled_by(21, i => "2026-11-{(2 + i / 5 * 7 + i % 5).zero_pad(2)}")
     for (provider, hours) in [(lee.center, "08:00-12:05"), (lee.home, "12:00-17:30")] {
-      lines = weekdays.map(date => "{date} {hours}")
+      lines = scenes.november_weekdays(hours)
       lee.attend(provider, lines.map(line => line[..]))
     }
 

@@ -1,6 +1,8 @@
 import keys { KeyChecks }
 import server/scenarios
-import ./scenes { Person, add_shared_child, admin, with_server }
+import ./scenes {
+  Person, SeenLine, add_shared_child, admin, outcome, saved_payments, with_rules, with_server,
+}
 
 with scenarios, Keys, KeyChecks = scenes.test_keys()
 
@@ -24,6 +26,57 @@ test "a parent confirms and disputes only their own child's lines" {
     expect lee.parent.dispute([2]).status() == 204
     expect statuses(lee.center) == ["confirmed", "disputed"]
     expect statuses(lee.home) == [] and statuses(kim.parent) == ["unconfirmed"]
+  })
+}
+
+test "lines that were stretched after the parent read them aren't confirmed" {
+  with_rules(() => {
+    lee = add_shared_child("lee", weekly_hours: 50)
+    sheet = scenes.november_weekdays("08:00-09:00")
+    _ = lee.center.submit(lee.child_id, sheet.map(line => line[..]))
+    ids = List.filled_by(21, i => i + 1)
+    seen = ids.map(id => SeenLine { id, start: "08:00", end: "09:00" })
+    expect lee.center.correct(ids, end: "17:00").status() == 204
+    expect outcome(lee.parent.confirm(ids)) == "409 times_changed"
+    expect outcome(lee.parent.confirm_times(seen)) == "409 times_changed"
+    expect lee.pay("2026-11").json_at("payment_ids") == "[]"
+
+    expect lee.center.correct(ids, end: "09:00").status() == 204
+    expect outcome(lee.parent.confirm(ids)) == "409 times_changed"
+    expect lee.parent.confirm_times(seen).status() == 204
+    _ = lee.pay("2026-11")
+    expect saved_payments() == ["center 630.00 0.00"]
+  })
+}
+
+test "a confirmation is refused whole, for the first reason that's true of any line" {
+  with_rules(() => {
+    lee = add_shared_child("lee", weekly_hours: 50)
+    _ = lee.center.submit(lee.child_id, [
+      "2026-11-02 08:00-17:00",
+      "2026-11-03 08:00-17:00",
+      "2026-11-04 08:00-17:00",
+    ])
+    _ = lee.center.correct([2], end: "12:00")
+    _ = lee.center.client.delete("/lines/3")
+    seen = List.filled_by(4, i => SeenLine { id: i + 1, start: "08:00", end: "17:00" })
+    expect outcome(lee.parent.confirm([1, 2])) == "409 times_changed"
+    expect outcome(lee.parent.confirm_times(seen[..2])) == "409 times_changed"
+    expect outcome(lee.parent.confirm_times(seen[..3])) == "409 withdrawn"
+    expect lee.parent.confirm_times(seen).status() == 404
+    both = `{"line_ids":[1],"lines":[{"id":1,"start":"08:00","end":"17:00"}]}`
+    for body in [both, `{}`] {
+      expect lee.parent.client.post("/confirmations", body).status() == 400
+    }
+
+    expect scenes.summary(admin().get("/months/2026-11/lines"), "items", ["status"])
+      == ["unconfirmed", "unconfirmed", "withdrawn"]
+
+    expect lee.parent.confirm([1]).status() == 204 and lee.parent.dispute([2]).status() == 204
+    shorter = SeenLine { id: 2, start: "08:00", end: "12:00" }
+    expect lee.parent.confirm_times([shorter, shorter]).status() == 204
+    _ = lee.pay("2026-11")
+    expect saved_payments() == ["center 80.00 0.00"]
   })
 }
 

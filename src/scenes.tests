@@ -112,6 +112,13 @@ pub fn Person.confirm(self, line_ids: [Int]) -> Reply {
   @client.post("/confirmations", json.object().put("line_ids", line_ids).finish())
 }
 
+// A line's times, as a parent read them.
+pub data SeenLine is Json { id: Int, start: Text, end: Text }
+
+pub fn Person.confirm_times(self, lines: [SeenLine]) -> Reply {
+  @client.post("/confirmations", json.object().put("lines", lines).finish())
+}
+
 pub fn Person.dispute(self, line_ids: [Int]) -> Reply {
   @client.post("/disputes", json.object().put("line_ids", line_ids).finish())
 }
@@ -143,6 +150,11 @@ pub fn SharedChild.attend(self, provider: Person, lines: [Str]) {
   reply = provider.submit(@child_id, lines)
   ids = List.filled_by(lines.size, i => reply.int_at("line_ids.{i}"))
   expect @parent.confirm(ids).status() == 204
+}
+
+// A line for each of the 21 weekdays of November 2026.
+pub fn november_weekdays(hours: Str) -> List<Text> {
+  List.filled_by(21, i => "2026-11-{(2 + i / 5 * 7 + i % 5).zero_pad(2)} {hours}")
 }
 
 pub fn SharedChild.pay(self, month: Str) -> Reply {
