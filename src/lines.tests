@@ -1,4 +1,5 @@
 import keys { KeyChecks }
+import random { Rng }
 import server/scenarios
 import ./scenes {
   Person, SeenLine, add_shared_child, admin, outcome, saved_payments, with_rules, with_server,
@@ -130,5 +131,69 @@ test "a line is flagged while it's unconfirmed, or shares a minute with another"
     expect flagged(lee.parent.client) == ["2 disputed []"]
     _ = lee.center.client.delete("/lines/2")
     expect flagged(lee.parent.client) == []
+  })
+}
+
+// ## Any mix of reading, correcting and confirming
+// This goes by what the parent was shown, and knows nothing of when a confirmation is refused.
+
+data Hours { from: Int, to: Int }
+
+fn Hours.list(self) -> List<Int> { List.filled_by(@to - @from, i => @from + i) }
+fn Hours.start(self) -> Text { "{@from.zero_pad(2)}:00" }
+fn Hours.end(self) -> Text { "{@to.zero_pad(2)}:00" }
+
+fn Hours.seen_on(self, id: Int) -> SeenLine { SeenLine { id, start: @start(), end: @end() } }
+
+// `agreed` has the hours that may be paid.
+data Watched { id: Int, now: Hours, last_read: Hours, agreed: List<Int> = [] }
+
+fn Watched.take_step(edit self, lee: scenes.SharedChild, edit rng: Rng) {
+  match rng.below(8) {
+    0 | 1 => @last_read = @now
+    2 | 3 | 4 => {
+      @now = Hours { from: 8 + rng.below(2), to: 11 + rng.below(2) }
+      by = if rng.below(2) == 0 { lee.center } else { Person { id: 1, client: admin() } }
+      expect by.correct([@id], @now.start(), @now.end()).status() == 204
+    }
+    else => {
+      reply = if rng.below(3) == 0 {
+        lee.parent.confirm([@id])
+      } else {
+        lee.parent.confirm_times([@last_read.seen_on(@id)])
+      }
+
+      if reply.status() == 204 { @agreed = @last_read.list() }
+    }
+  }
+}
+
+fn paid_minutes_of_november() -> List<Int> {
+  page = admin().get("/months/2026-11/lines")
+  List.filled_by(page.int_at("items.size"), i => page.int_at("items.{i}.paid_minutes"))
+}
+
+test "only minutes that the parent saw and confirmed are paid" (seed: u16) {
+  set_time_limit(2m)
+  with_rules(() => {
+    var rng = random.new(seed)
+    lee = add_shared_child("lee")
+    sheet = scenes.november_weekdays("09:00-12:00")
+    _ = lee.center.submit(lee.child_id, sheet.map(line => line[..]))
+    submitted = Hours { from: 9, to: 12 }
+    var lines = List.filled_by(21, i => Watched { id: i + 1, now: submitted, last_read: submitted })
+    for edit line in lines {
+      for _ in 0..2 + rng.below(6) { line.take_step(lee, edit rng) }
+    }
+
+    _ = lee.pay("2026-11")
+    for at, minutes in paid_minutes_of_november() {
+      expect minutes == 0 or lines[at].now.list().all(hour => lines[at].agreed.has(hour))
+    }
+
+    // Whatever came before, a parent who looks again can have it all paid.
+    expect lee.parent.confirm_times(lines.map(line => line.now.seen_on(line.id))).status() == 204
+    _ = lee.pay("2026-11")
+    expect paid_minutes_of_november() == lines.map(line => line.now.list().size * 60)
   })
 }
