@@ -6,9 +6,6 @@
   ten and be paid for a full day, against rule 5. So here a confirmed line that's corrected to start
   earlier or end later than the parent confirmed takes the new times, and goes back to `unconfirmed`,
   even if staff correct it. Every other correction keeps the status.
-- **Should a confirmation say which times the parent saw?** It has only ids, so it's for each line's
-  times when it arrives. If a line is corrected between the parent's reading and confirming it, they
-  confirm times that they haven't seen. They can dispute it until it's paid.
 
 ## Rules that must always hold
 Rules 1 to 6 count only care that hasn't been reversed.
@@ -87,6 +84,15 @@ Rules 1 to 6 count only care that hasn't been reversed.
   counting repeats. A rate or a contribution is at most 1,000,000.
 - There's no limit on lines that are submitted and then withdrawn, and each stays in the parent's
   list. An admin can revoke the provider's token.
+
+### Confirmations
+- A confirmation has `line_ids` or `lines`, and gets 400 for both or neither. A null counts as left
+  out. It's refused whole for the first of these that's true of any line: it's unknown or another
+  family's (404), it's withdrawn or reversed (409 `withdrawn`), and the parent may have seen other
+  times (409 `times_changed`).
+- That last is true of an entry in `lines` whose times aren't its line's, even if another entry's are.
+  It's true of an id in `line_ids` once any correction of that line has been accepted, even one that
+  changed nothing or was undone, and even if the line is already confirmed or paid.
 
 ### Corrections
 - Staff, or the lines' own provider, give lines a new `start`, a new `end` or both. A repeated id

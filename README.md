@@ -10,6 +10,11 @@ wrongly paid, and the overpayment is recovered from the provider's later payment
 The service records payments, and doesn't move money: the office sends each one's `payable`.
 NOTES.md has the rules in detail, and the open questions.
 
+A parent confirms `lines`, 1 to 1,000 entries such as `{"id": 1, "start": "08:00", "end": "09:00"}`
+with the times that they saw. If any differs from its line, none is confirmed (409 `times_changed`).
+**`line_ids` confirms only lines that have never been corrected.** It gets the same 409 for any other,
+even one that was corrected back, and so is listed with no sign of it.
+
 Until any of a line is paid, staff or its provider can correct its times, and the times first
 submitted are kept. The parent is asked again only if a confirmed line would reach outside the times
 that they confirmed. It's then `unconfirmed`, and on the list of flagged lines.
@@ -79,7 +84,8 @@ write that repeats an `Idempotency-Key` header gets the first reply, unless it m
 | `POST /children/:id/awards`, `PUT`, `DELETE /awards/:id` | Staff | Adds, amends or removes an award |
 | `GET /children`, `GET /children/:id/awards` | Anyone | Lists them |
 | `POST /children/:id/sheets` | Provider | Submits `lines`. An absence has `"kind": "absent"` and its usual times |
-| `POST /confirmations`, `POST /disputes` | Parent | Confirms or disputes `line_ids` |
+| `POST /confirmations` | Parent | Confirms `lines` with the times seen, or `line_ids` that were never corrected |
+| `POST /disputes` | Parent | Disputes `line_ids` |
 | `POST /corrections` | Their provider, staff | Gives unpaid `line_ids` a new `start`, a new `end` or both |
 | `DELETE /lines/:id` | Its provider, staff | Withdraws a line |
 | `GET /months/:month/lines` | Anyone | Lists lines, with their `paid_minutes` and `held_because`, and `submitted_start` and `submitted_end` while their times differ from those. Filter by `child_id` or `provider_id` |
@@ -137,8 +143,7 @@ is owed, and leaves nothing payable while a debt remains (`recovery_from`).
 - Loading the right records, and saving the result. The calculations trust what they're told about
   which care is paid and not reversed, how much of the contribution has been deducted, and what's owed.
   So that the contribution is deducted just once a month also rests on the database's check, below.
-- That the parent saw a confirmed line's times. A confirmation has only ids, so it covers a correction
-  that was made after they last looked.
+- That the parent saw a confirmed line's times, which is only tested.
 - Who gets the last hours or absences when there aren't enough, or that neither of two overlapping
   lines is paid.
 - That a calculation finishes without a panic. One that panics pays nothing.
@@ -173,6 +178,8 @@ rules and contribution that a line was paid under, or the record of which times 
 - A correction's refusals and their order, which lines go back to `unconfirmed`, and how the
   submitted times are listed. The same histories check those, apart from `not_ended`, which has
   examples. Nothing about corrections is proved.
+- That only minutes which the parent saw and confirmed are paid, in random mixes of reading,
+  correcting and confirming.
 - That care which would all be paid on time is all paid, in whatever order it comes.
 - Who may see and change what, including that a provider corrects only their own lines. Every route
   is tried as other families, as each role, and as a parent who has left. Replies to another family,

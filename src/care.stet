@@ -26,4 +26,6 @@ pub type Status = unconfirmed | confirmed | disputed | withdrawn | reversed
 pub Status is Json
 pub Status is Row
 
-pub type LineIds = List<Int> where 1 <= it.size <= 1000
+pub const max_lines_at_once = 1000
+
+pub type LineIds = List<Int> where 1 <= it.size <= max_lines_at_once

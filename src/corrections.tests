@@ -2,7 +2,7 @@ import keys { KeyChecks }
 import tasks
 import server/scenarios { Reply }
 import ./scenes {
-  AwardBody, SharedChild, add_person, add_shared_child, admin, correct_lines, outcome,
+  AwardBody, SeenLine, SharedChild, add_person, add_shared_child, admin, correct_lines, outcome,
   reverse_lines, saved_payments, summary, with_rules,
 }
 
@@ -76,7 +76,7 @@ test "a parent who hasn't answered yet confirms the corrected times" {
         == ["unconfirmed 12:00 17:00 12:00 16:00"]
     }
 
-    _ = lee.parent.confirm([1])
+    _ = lee.parent.confirm_times([SeenLine { id: 1, start: "12:00", end: "17:00" }])
     _ = lee.pay("2026-11")
     expect saved_payments() == ["home 35.00 0.00"]
   })
@@ -91,7 +91,7 @@ test "a disputed line stays disputed when it's corrected" {
     expect times() == ["disputed 08:00 12:00"]
     expect lee.pay("2026-11").json_at("payment_ids") == "[]"
 
-    _ = lee.parent.confirm([1])
+    _ = lee.parent.confirm_times([SeenLine { id: 1, start: "08:00", end: "12:00" }])
     _ = lee.pay("2026-11")
     expect saved_payments() == ["center 30.00 0.00"]
   })
@@ -216,7 +216,7 @@ test "minutes that the parent never confirmed aren't paid until they do" {
     _ = lee.pay("2026-11")
     expect summary(lines_of_november(), "items", ["paid_minutes"]) == ["0", "300"]
 
-    _ = lee.parent.confirm([1])
+    _ = lee.parent.confirm_times([SeenLine { id: 1, start: "08:00", end: "13:00" }])
     _ = lee.pay("2026-11")
     expect summary(lines_of_november(), "items", ["paid_minutes"]) == ["300", "300"]
   })
@@ -227,7 +227,7 @@ test "a line stays confirmed anywhere within the times that the parent confirmed
     lee = add_shared_child("lee")
     _ = lee.center.submit(lee.child_id, ["2026-11-02 07:00-17:00"])
     _ = lee.center.correct([1], start: "08:00", end: "13:00")
-    _ = lee.parent.confirm([1])
+    _ = lee.parent.confirm_times([SeenLine { id: 1, start: "08:00", end: "13:00" }])
     _ = lee.center.correct([1], start: "09:00", end: "10:00")
     _ = lee.center.correct([1], start: "08:00", end: "13:00")
     expect times() == ["confirmed 08:00 13:00"]
@@ -262,6 +262,23 @@ test "a correction that races a payment comes wholly before it, or is refused" {
     } else {
       expect outcomes == ["409 already_paid", "200"] and line == "confirmed 13:00 300"
     }
+  })
+}
+
+test "a confirmation that races a correction never covers the minutes that it adds" {
+  set_time_limit(2m)
+  with_rules(() => {
+    lee = add_shared_child("lee")
+    _ = lee.center.submit(lee.child_id, ["2026-11-02 08:00-09:00"])
+    has_times = each(true, false)
+    outcomes = race(3ms, i => {
+      if i == 0 { return lee.center.correct([1], end: "17:00") }
+      if not has_times { return lee.parent.confirm([1]) }
+      lee.parent.confirm_times([SeenLine { id: 1, start: "08:00", end: "09:00" }])
+    })
+
+    expect outcomes == ["204", "204"] or outcomes == ["204", "409 times_changed"]
+    expect times() == ["unconfirmed 08:00 17:00"]
   })
 }
 

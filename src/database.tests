@@ -335,7 +335,8 @@ test "a confirmed line can't reach outside the times that the parent confirmed" 
   with_paid_month(lee => {
     _ = lee.home.submit(lee.child_id, ["2027-02-16 08:00-09:00"])
     expect refusal_of_correcting(4, 470, 530) == "saved"
-    expect lee.parent.confirm([4]).status() == 204
+    seen = scenes.SeenLine { id: 4, start: "07:50", end: "08:50" }
+    expect lee.parent.confirm_times([seen]).status() == 204
     expect refusal_of_correcting(4, 469, 530).contains("every_minute_was_confirmed")
     expect refusal_of_correcting(4, 470, 531).contains("every_minute_was_confirmed")
     expect refusal_of_correcting(4, 471, 529) == "saved"

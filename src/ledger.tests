@@ -50,6 +50,7 @@ data Entry {
   status: Status = :unconfirmed,
   paid_hours: Int = 0,
   submitted: (Int, Int),
+  was_corrected: Bool = false,
   confirmed_hours: List<Int> = [],
 }
 
@@ -127,16 +128,25 @@ fn Model.submit(edit self, entry: Entry) {
   if not is_repeat { @entries.push(entry) }
 }
 
-fn Model.set_status(edit self, at: Int, status: Status) {
+// A confirmation has the times in `seen`, or else only the line's id.
+fn Model.set_status(edit self, at: Int, status: Status, seen: (Int, Int)? = none) {
   entry = @entries[at]
   reply = match status {
-    :confirmed => @parent.confirm([line_id(at)])
+    :confirmed => if seen is some((from, to)) {
+      @parent.confirm_times([
+        scenes.SeenLine { id: line_id(at), start: clock(from), end: clock(to) },
+      ])
+    } else {
+      @parent.confirm([line_id(at)])
+    }
     :withdrawn => @providers[entry.provider].client.delete("/lines/{line_id(at)}")
     else => @parent.dispute([line_id(at)])
   }
 
   is_refused = if entry.is_gone() {
     status != :withdrawn
+  } else if status == :confirmed {
+    if seen is some(times) { times != (entry.from, entry.to) } else { entry.was_corrected }
   } else {
     status != entry.status and entry.paid_hours > 0
   }
@@ -155,6 +165,7 @@ fn Model.correct(edit self, by: Int?, picked: [Int], from: Int?, to: Int?) {
   for at in picked {
     after[at].from = from else after[at].from
     after[at].to = to else after[at].to
+    after[at].was_corrected = true
   }
 
   lines = picked.map(at => after[at])
@@ -431,6 +442,15 @@ fn Model.correct_some(edit self, edit rng: Rng) {
     0 => @correct(by, picked, from, none)
     1 => @correct(by, picked, none, to)
     else => @correct(by, picked, from, to)
+  }
+
+  // The parent may then confirm it, by its id or with its old or new times.
+  now = (@entries[picked[0]].from, @entries[picked[0]].to)
+  match rng.below(6) {
+    0 => @set_status(picked[0], :confirmed)
+    1 => @set_status(picked[0], :confirmed, (first.from, first.to))
+    2 | 3 => @set_status(picked[0], :confirmed, now)
+    else => {}
   }
 }
 

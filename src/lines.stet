@@ -16,42 +16,93 @@ import ./care { LineIds, LineKind, Month, Status }
 pub fn add_routes(edit router: http.Router<Text>) {
   router.read("GET /months/:month/lines", list_lines)
   router.read("GET /months/:month/flagged-lines", list_flagged)
-  router.change("POST /confirmations", confirm)
+
+  // With their times, 1,000 lines can pass the usual limit on a body.
+  router.with(http.Options { max_body: 262_144 }, group => {
+    group.change("POST /confirmations", confirm)
+  })
+
   router.change("POST /disputes", dispute)
   router.change("DELETE /lines/:id", withdraw)
 }
 
+data SeenLine is Json { id: Int, start: ClockTime, end: ClockTime }
+type SeenLines = List<SeenLine> where 1 <= it.size <= care.max_lines_at_once
+
 // A parent names the lines that they've seen, so that none which came in since is confirmed.
-data Review is Json { line_ids: LineIds }
+data Confirmation is Json { line_ids: LineIds? = none, lines: SeenLines? = none }
+  where (line_ids is none) != (lines is none), "must have line_ids or lines, but not both"
 
-fn confirm(parent: Parent, edit tx: Tx, review: Review) {
-  set_status(parent, edit tx, review.line_ids, :confirmed)
+fn Confirmation.ids(self) -> List<Int> {
+  if @lines is some(lines) { return lines.map(seen => seen.id) }
+  @line_ids else panic("a confirmation has line_ids or lines")
 }
 
-fn dispute(parent: Parent, edit tx: Tx, review: Review) {
-  set_status(parent, edit tx, review.line_ids, :disputed)
+// An id alone says which times the parent saw only if the line has never had any others.
+fn Confirmation.is_for_times_of(self, line: Standing) -> Bool {
+  lines = @lines else return not line.was_corrected
+  lines.all(
+    seen => seen.id != line.id
+      or (seen.start.minute == line.start_minute and seen.end.minute == line.end_minute)
+  )
 }
 
-data Standing is Row { id: Int, status: Status }
+// Transactions are serializable, so a correction at the same moment comes wholly before or after.
+fn confirm(parent: Parent, edit tx: Tx, confirmation: Confirmation) {
+  lines = find_to_review(parent, edit tx, confirmation.ids())
+  if lines.first_where(line => not confirmation.is_for_times_of(line)) is some(line) {
+    fail error.conflict(
+      "line {line.id} needs confirming with the times that it has now",
+      code: "times_changed",
+    )
+  }
 
-fn set_status(parent: Parent, edit tx: Tx, ids: [Int], status: Status) {
-  found = tx.all<Standing>("select id, status from {parent.lines()} where id = any({ids})")
+  set_status(parent, edit tx, lines, :confirmed)
+}
+
+data Dispute is Json { line_ids: LineIds }
+
+fn dispute(parent: Parent, edit tx: Tx, request: Dispute) {
+  lines = find_to_review(parent, edit tx, request.line_ids)
+  set_status(parent, edit tx, lines, :disputed)
+}
+
+data Standing is Row {
+  id: Int,
+  status: Status,
+  start_minute: Minute,
+  end_minute: Minute,
+  was_corrected: Bool,
+}
+
+// Every correction saves the submitted times, even one that changes nothing.
+fn find_to_review(parent: Parent, edit tx: Tx, ids: [Int]) -> List<Standing> {
+  found = tx.all<Standing>("""
+    select id, status, start_minute, end_minute, submitted_start_minute is not null as was_corrected
+    from {parent.lines()} where id = any({ids})
+    """)
+
   if found.size != Set.of(ids).size { fail error.not_found() }
   if found.first_where(line => line.status is :withdrawn | :reversed) is some(line) {
     fail error.conflict("line {line.id} has been {line.status}", code: "withdrawn")
   }
 
+  found
+}
+
+fn set_status(parent: Parent, edit tx: Tx, lines: [Standing], status: Status) {
   tx.execute("""
     update {parent.lines()} set status = {status}, status_by = {parent.id}, status_at = now(),
       reviewed_start_minute = start_minute, reviewed_end_minute = end_minute
-    where id = any({ids}) and status <> {status}
+    where id = any({lines.map(line => line.id)}) and status <> {status}
     """)
 }
 
 // The line is kept, for the record.
 fn withdraw(viewer: Viewer, edit tx: Tx, id: Int) {
   lines = viewer.lines_to_withdraw()
-  if error.found(tx.find<Standing>(lines, id)).status is :withdrawn | :reversed { return }
+  status = error.found(tx.one<Status>("select status from {lines} where id = {id}"))
+  if status is :withdrawn | :reversed { return }
   tx.must_change("""
     update {lines} set status = 'withdrawn', status_by = {viewer.id}, status_at = now()
     where id = {id}

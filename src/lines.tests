@@ -81,6 +81,33 @@ test "a confirmation is refused whole, for the first reason that's true of any l
   })
 }
 
+test "every entry has to have its line's times, and ids won't do after any correction" {
+  with_server(() => {
+    (lee, kim) = (add_shared_child("lee"), add_shared_child("kim"))
+    _ = lee.center.submit(lee.child_id, ["2027-02-01 08:00-12:00"])
+    seen = SeenLine { id: 1, start: "08:00", end: "12:00" }
+    for other in [SeenLine { ..seen, start: "07:59" }, SeenLine { ..seen, end: "11:59" }] {
+      expect outcome(lee.parent.confirm_times([seen, other])) == "409 times_changed"
+      expect outcome(lee.parent.confirm_times([other, seen])) == "409 times_changed"
+      expect kim.parent.confirm_times([other]).status() == 404
+    }
+
+    for (size, status) in [(0, 400), (1001, 400), (1000, 204)] {
+      expect lee.parent.confirm_times(List.filled(size, seen)).status() == status
+    }
+
+    body = `{"lines":[{"id":1,"start":"08:00","end":"12:00"}]}`
+    expect lee.parent.client.post("/disputes", body).status() == 400
+
+    // A correction that's refused doesn't count, but one that changes nothing does.
+    expect lee.center.correct([1], end: "07:00").status() == 400
+    expect lee.parent.confirm([1]).status() == 204
+    expect lee.center.correct([1], end: "12:00").status() == 204
+    expect statuses(lee.parent) == ["confirmed"]
+    expect outcome(lee.parent.confirm([1])) == "409 times_changed"
+  })
+}
+
 test "a withdrawn line can't be confirmed, and makes room for its correction" {
   with_server(() => {
     lee = add_shared_child("lee")

@@ -17,7 +17,8 @@ with scenarios, Keys, KeyChecks = scenes.test_keys()
 fn set_up_family(name: Str) -> Customer {
   family = add_shared_child(name, contribution: 10, weekly_hours: 8)
   (parent, center, home) = (family.parent, family.center, family.home)
-  family.attend(center, ["2027-02-01 08:00-12:00"])
+  paid = center.submit(family.child_id, ["2027-02-01 08:00-12:00"]).int_at("line_ids.0")
+  _ = parent.confirm_times([scenes.SeenLine { id: paid, start: "08:00", end: "12:00" }])
   mistaken = center.submit(family.child_id, ["2027-02-08 08:00-12:00"]).int_at("line_ids.0")
   _ = parent.confirm([mistaken])
   _ = family.pay("2027-02")

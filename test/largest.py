@@ -1,7 +1,7 @@
 #!/usr/bin/env python3
 """Runs two copies of the built server on one database, and pays the fullest months that the limits
 allow for a child: ten providers, each with eight lines on every date, at the highest rate. Then
-it reverses, and corrects, as many lines as one request may, for a family with five children."""
+it reverses, confirms and corrects as many lines as one request may, for a family with five children."""
 import calendar
 import json
 import os
@@ -19,7 +19,7 @@ RATE = 1_000_000
 def call(method, path, body=None, token=ADMIN, port=PORTS[0]):
     request = urllib.request.Request(
         f"http://127.0.0.1:{port}{path}",
-        data=None if body is None else json.dumps(body).encode(),
+        data=None if body is None else json.dumps(body, indent=4).encode(),
         method=method,
         headers={"authorization": f"Bearer {token}", "content-type": "application/json"},
     )
@@ -160,7 +160,9 @@ def check_correction(family, parent_token, providers):
                      for day in range(1, 21)]
             ids += call("POST", f"/children/{child['id']}/sheets", {"lines": lines}, token)["line_ids"]
     assert len(ids) == 1000
-    call("POST", "/confirmations", {"line_ids": ids}, parent_token)
+    seen = [{field: line[field] for field in ["id", "start", "end"]}
+            for line in all_items("/months/2025-09/lines")]
+    call("POST", "/confirmations", {"lines": seen}, parent_token)
     call("POST", "/corrections", {"line_ids": ids, "start": "08:00"})
 
     # The providers overlap, so each in turn gets an hour of their own. The last keeps 08:00 to 12:00.
