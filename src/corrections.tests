@@ -239,6 +239,30 @@ test "a line stays confirmed anywhere within the times that the parent confirmed
   })
 }
 
+test "a provider who undoes a caseworker's correction has to ask the parent again" {
+  with_rules(() => {
+    lee = add_shared_child("lee", weekly_hours: 50)
+    lee.attend(lee.center, ["2026-11-02 08:00-17:00"])
+    expect add_person("wanda", :caseworker).correct([1], end: "12:00").status() == 204
+    expect times() == ["confirmed 08:00 12:00"]
+    expect summary(preview(), "owed", ["gross"]) == ["30.00"]
+    if each(true, false) {
+      expect lee.parent.confirm_times([SeenLine { id: 1, start: "08:00", end: "12:00" }]).status()
+        == 204
+    }
+
+    expect lee.center.correct([1], end: "17:00").status() == 204
+    expect summary(admin().get("/months/2026-11/flagged-lines"), "items", ["status"])
+      == ["unconfirmed"]
+    expect lee.pay("2026-11").json_at("payment_ids") == "[]"
+
+    expect lee.parent.confirm_times([SeenLine { id: 1, start: "08:00", end: "17:00" }]).status()
+      == 204
+    _ = lee.pay("2026-11")
+    expect saved_payments() == ["center 50.00 0.00"]
+  })
+}
+
 // Sends two requests at about the same time, in runs that give each up to five steps' head start.
 fn race(step: Duration, send: fn(Int) -> Reply) -> List<Text> {
   head_start = step * each(-5..=5)
