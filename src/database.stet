@@ -546,6 +546,14 @@ pub Migrations is db.Schema {
             and end_minute <= coalesce(reviewed_end_minute, submitted_end_minute, end_minute)))
         """,
     ).block_rollback(),
+    db_rules.on_update(
+      "confirmed_line_gains_no_minute",
+      "line",
+      """
+        new.status <> 'confirmed'
+        or (new.start_minute >= old.start_minute and new.end_minute <= old.end_minute)
+        """,
+    ),
   ]
 }
 

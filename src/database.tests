@@ -331,7 +331,7 @@ test "the times that were first submitted can't be lost" {
   })
 }
 
-test "a confirmed line can't reach outside the times that the parent confirmed" {
+test "a confirmed line can't gain a minute, even one that the parent once confirmed" {
   with_paid_month(lee => {
     _ = lee.home.submit(lee.child_id, ["2027-02-16 08:00-09:00"])
     expect refusal_of_correcting(4, 470, 530) == "saved"
@@ -340,7 +340,8 @@ test "a confirmed line can't reach outside the times that the parent confirmed" 
     expect refusal_of_correcting(4, 469, 530).contains("every_minute_was_confirmed")
     expect refusal_of_correcting(4, 470, 531).contains("every_minute_was_confirmed")
     expect refusal_of_correcting(4, 471, 529) == "saved"
-    expect refusal_of_correcting(4, 470, 530) == "saved"
+    expect refusal_of_correcting(4, 470, 529).contains("confirmed_line_gains_no_minute")
+    expect refusal_of_correcting(4, 471, 530).contains("confirmed_line_gains_no_minute")
   })
 }
 

@@ -172,7 +172,7 @@ fn Hours.end(self) -> Text { "{@to.zero_pad(2)}:00" }
 
 fn Hours.seen_on(self, id: Int) -> SeenLine { SeenLine { id, start: @start(), end: @end() } }
 
-// `agreed` has the hours that may be paid.
+// `agreed` has the hours that the parent saw and confirmed, and that the line has had ever since.
 data Watched { id: Int, now: Hours, last_read: Hours, agreed: List<Int> = [] }
 
 fn Watched.take_step(edit self, lee: scenes.SharedChild, edit rng: Rng) {
@@ -182,6 +182,7 @@ fn Watched.take_step(edit self, lee: scenes.SharedChild, edit rng: Rng) {
       @now = Hours { from: 8 + rng.below(2), to: 11 + rng.below(2) }
       by = if rng.below(2) == 0 { lee.center } else { Person { id: 1, client: admin() } }
       expect by.correct([@id], @now.start(), @now.end()).status() == 204
+      @agreed.retain(hour => @now.list().has(hour))
     }
     else => {
       reply = if rng.below(3) == 0 {
@@ -200,7 +201,9 @@ fn paid_minutes_of_november() -> List<Int> {
   List.filled_by(page.int_at("items.size"), i => page.int_at("items.{i}.paid_minutes"))
 }
 
-test "only minutes that the parent saw and confirmed are paid" (seed: u16) {
+test "a paid minute was on its line when the parent confirmed it, and has been ever since" (
+  seed: u16,
+) {
   set_time_limit(2m)
   with_rules(() => {
     var rng = random.new(seed)
