@@ -1,11 +1,7 @@
 # Notes
 
 ## Open questions about the spec
-- **May a correction add minutes to a confirmed line, without the parent being asked?** The ticket
-  says that a line keeps its status. But then a provider could have one hour confirmed, correct it to
-  ten and be paid for a full day, against rule 5. So here a confirmed line that's corrected to start
-  earlier or end later than the parent confirmed takes the new times, and goes back to `unconfirmed`,
-  even if staff correct it. Every other correction keeps the status.
+None.
 
 ## Rules that must always hold
 Rules 1 to 6 count only care that hasn't been reversed.
@@ -29,6 +25,8 @@ Rules 1 to 6 count only care that hasn't been reversed.
     at once.
 12. The times that were first submitted are never lost.
 13. A provider can correct only their own lines.
+14. Every paid minute was on its line when the parent confirmed it, and has been ever since, even when
+    a confirmation and a correction come at once.
 
 ## Other rules
 - Dates and times are on the office's wall clock, even on a night when the clocks change, so 00:00
@@ -104,7 +102,7 @@ Rules 1 to 6 count only care that hasn't been reversed.
   and, once all are corrected, it would overlap another of its provider's as a sheet can't (409
   `duplicate_line`).
 - A line keeps its id, date, kind and status, and any time that's left out. The one exception is a
-  confirmed line that would reach outside the times that it had when it became confirmed. That goes
+  confirmed line that gains a minute which it didn't have just before, whoever corrects it. That goes
   back to `unconfirmed`, and stays so until the parent answers, even if it's corrected back.
 - While either time differs from the one first submitted, a line is listed with `submitted_start` and
   `submitted_end`. The times in between, and who corrected them, aren't kept.

@@ -8,7 +8,7 @@ what's confirmed and within the award, and deducts the family's contribution. A 
 again when lines come in late, and then only what's new is paid. Staff can reverse lines that were
 wrongly paid, and the overpayment is recovered from the provider's later payments, or repaid by check.
 The service records payments, and doesn't move money: the office sends each one's `payable`.
-NOTES.md has the rules in detail, and the open questions.
+NOTES.md has the rules in detail.
 
 A parent confirms `lines`, 1 to 1,000 entries such as `{"id": 1, "start": "08:00", "end": "09:00"}`
 with the times that they saw. If any differs from its line, none is confirmed (409 `times_changed`).
@@ -16,8 +16,8 @@ with the times that they saw. If any differs from its line, none is confirmed (4
 even one that was corrected back, and so is listed with no sign of it.
 
 Until any of a line is paid, staff or its provider can correct its times, and the times first
-submitted are kept. The parent is asked again only if a confirmed line would reach outside the times
-that they confirmed. It's then `unconfirmed`, and on the list of flagged lines.
+submitted are kept. The parent is asked again whenever a confirmed line gains a minute, even one that
+an earlier correction took away. It's then `unconfirmed`, and on the list of flagged lines.
 
 **A child who is entered twice is paid twice.** The service takes each record for a different child,
 with its own award, so check `GET /children` before you add one.
@@ -29,7 +29,8 @@ of a debt and can't be undone, so check the provider and the amount before you r
 
 Build it with `stet build`, and run `tmp/main` with these settings. It creates its own tables, on
 Postgres 14 or later. Any number of copies can share one database. To upgrade from a build that has
-no corrections, stop all of its copies first. It won't start on that database again.
+no corrections, stop all of its copies first. It won't start on that database again. Earlier builds let
+a confirmed line be cut and put back, and kept no record of it, so such a line stays confirmed.
 
 | Setting | |
 |-|-|
@@ -155,8 +156,7 @@ its provider's earnings, no balance is below 0, and a reversal doesn't raise wha
 **Checked by the database** as each record is saved, whichever program saves it, counting only care
 that isn't reversed:
 - No minute is paid twice, and only confirmed and approved time is paid.
-- A confirmed line stays within the times that are recorded as confirmed, and the times first
-  submitted are never lost.
+- A line gains no minute while it's confirmed, and the times first submitted are never lost.
 - No week or year is above the largest award that paid in it.
 - A day's minutes are those paid on its provider's lines, and its kind and amount follow the rules in
   force. It's in a payment for its own family and month, and a payment is the sum of its days.
@@ -178,8 +178,8 @@ rules and contribution that a line was paid under, or the record of which times 
 - A correction's refusals and their order, which lines go back to `unconfirmed`, and how the
   submitted times are listed. The same histories check those, apart from `not_ended`, which has
   examples. Nothing about corrections is proved.
-- That only minutes which the parent saw and confirmed are paid, in random mixes of reading,
-  correcting and confirming.
+- That a paid minute is one that the parent saw and confirmed, and that its line has had ever since,
+  in random mixes of reading, correcting and confirming.
 - That care which would all be paid on time is all paid, in whatever order it comes.
 - Who may see and change what, including that a provider corrects only their own lines. Every route
   is tried as other families, as each role, and as a parent who has left. Replies to another family,

@@ -237,8 +237,7 @@ pub fn Viewer.approvals(self) -> Rows<Approvals> {
 
 // ## Attendance
 
-// Only a line's times can be corrected. The database keeps a confirmed line within the times that
-// the parent confirmed.
+// Only a line's times can be corrected. The database lets no confirmed line gain a minute.
 pub type Lines {}
 
 Lines is tables.Shared {

@@ -23,8 +23,7 @@ fn correct(corrector: Corrector, edit tx: Tx, correction: Correction) {
     select id, date, status,
       coalesce({start}::int, start_minute) as start_minute,
       coalesce({end}::int, end_minute) as end_minute,
-      coalesce(reviewed_start_minute, submitted_start_minute, start_minute) as reviewed_start,
-      coalesce(reviewed_end_minute, submitted_end_minute, end_minute) as reviewed_end,
+      start_minute as old_start, end_minute as old_end,
       exists (select 1 from {access.paid_minutes()} paid where line_id = line.id) as is_paid
     from {corrector.lines()} where id = any({ids}) order by id
     """)
@@ -32,7 +31,7 @@ fn correct(corrector: Corrector, edit tx: Tx, correction: Correction) {
   if proposed.size != Set.of(ids).size { fail error.not_found() }
   check_can_be_corrected(proposed)
 
-  // Only care that a parent confirmed is paid, so they're asked again about any more than that.
+  // The parent is asked again about any minute that's added, even one that they once confirmed.
   grown = proposed.filter(line => line.adds_unconfirmed_minutes()).map(line => line.id)
   tx.execute("""
     update {corrector.lines()}
@@ -60,13 +59,13 @@ data Proposed is Row {
   status: Status,
   start_minute: Minute,
   end_minute: Minute,
-  reviewed_start: Minute,
-  reviewed_end: Minute,
+  old_start: Minute,
+  old_end: Minute,
   is_paid: Bool,
 }
 
 fn Proposed.adds_unconfirmed_minutes(self) -> Bool {
-  @status == :confirmed and (@start_minute < @reviewed_start or @end_minute > @reviewed_end)
+  @status == :confirmed and (@start_minute < @old_start or @end_minute > @old_end)
 }
 
 // Each reason is tried on every line before the next is.

@@ -222,18 +222,22 @@ test "minutes that the parent never confirmed aren't paid until they do" {
   })
 }
 
-test "a line stays confirmed anywhere within the times that the parent confirmed" {
+test "a line stays confirmed only until it gains a minute" {
   with_rules(() => {
     lee = add_shared_child("lee")
     _ = lee.center.submit(lee.child_id, ["2026-11-02 07:00-17:00"])
     _ = lee.center.correct([1], start: "08:00", end: "13:00")
     _ = lee.parent.confirm_times([SeenLine { id: 1, start: "08:00", end: "13:00" }])
-    _ = lee.center.correct([1], start: "09:00", end: "10:00")
-    _ = lee.center.correct([1], start: "08:00", end: "13:00")
-    expect times() == ["confirmed 08:00 13:00"]
+    for _ in 0..2 {
+      expect lee.center.correct([1], start: "09:00", end: "12:00").status() == 204
+    }
 
-    // Neither makes it longer, or reaches outside what was submitted.
-    (start, end) = each(("07:59", "12:00"), ("09:00", "13:01"))
+    expect times() == ["confirmed 09:00 12:00"]
+
+    // None makes it longer, or reaches outside what was submitted. The parent once confirmed all of
+    // the last two.
+    (start, end) =
+      each(("07:59", "10:00"), ("11:00", "13:01"), ("08:59", "11:00"), ("10:00", "12:01"))
     _ = lee.center.correct([1], start, end)
     expect times() == ["unconfirmed {start} {end}"]
   })

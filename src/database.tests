@@ -392,9 +392,9 @@ test "a line that was confirmed before there were corrections was confirmed as i
     expect not admin().get(path).body.contains("submitted_")
     expect scenes.correct_lines([1], end: "11:00").text_at("code") == "already_paid"
     for (end, status) in [
-      ("14:00", "confirmed"),
       ("15:00", "confirmed"),
-      ("15:01", "unconfirmed"),
+      ("14:00", "confirmed"),
+      ("14:01", "unconfirmed"),
     ] {
       expect scenes.correct_lines([2], end: end).status() == 204
       expect admin().get(path).text_at("items.1.status") == status

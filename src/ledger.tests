@@ -51,7 +51,6 @@ data Entry {
   paid_hours: Int = 0,
   submitted: (Int, Int),
   was_corrected: Bool = false,
-  confirmed_hours: List<Int> = [],
 }
 
 fn Entry.hours(self) -> List<Int> { List.filled_by(@to - @from, i => @from + i) }
@@ -154,7 +153,6 @@ fn Model.set_status(edit self, at: Int, status: Status, seen: (Int, Int)? = none
   expect reply.status() == if is_refused { 409 } else { 204 }
   if is_refused or entry.is_gone() or status == entry.status { return }
   @entries[at].status = status
-  @entries[at].confirmed_hours = if status == :confirmed { entry.hours() } else { [] }
 }
 
 fn clock(hour: Int) -> Text { "{hour.zero_pad(2)}:00" }
@@ -195,9 +193,9 @@ fn Model.correct(edit self, by: Int?, picked: [Int], from: Int?, to: Int?) {
 
   expect scenes.outcome(reply) == expected
   if expected != "204" { return }
-  for edit entry in after {
+  for at, edit entry in after {
     if entry.status == :confirmed
-        and entry.hours().any(hour => not entry.confirmed_hours.has(hour)) {
+        and entry.hours().any(hour => not @entries[at].hours().has(hour)) {
       entry.status = :unconfirmed
     }
   }
