@@ -26,6 +26,33 @@ test "a run needs a month that has ended and has rules" {
   })
 }
 
+test "asking to pay one family doesn't pay the whole office" {
+  with_rules(() => {
+    (lee, kim) = (add_shared_child("lee", weekly_hours: 50), add_shared_child("kim"))
+    _ = scenes.AwardBody { provider_ids: [lee.center.id], weekly_hours: 50 }.replace(kim.award_id)
+    for child in [lee, kim] { child.attend(lee.center, ["2026-11-02 08:00-17:00"]) }
+    wanda = scenes.add_person("wanda", :caseworker).client
+    expect [
+      wanda.post("/months/2026-11/runs?family_id=1", ""),
+      wanda.post("/months/2026-11/runs", `{"family_id":1}`),
+      wanda.post("/families/1/months/2026-11/payments?provider_id={lee.home.id}", ""),
+      wanda.get("/months/2026-11/lines?family_id=1"),
+      wanda.get("/months/2026-11/payments?famly_id=1"),
+    ].map(reply => reply.status()) == [400, 400, 400, 400, 400]
+
+    expect wanda.get("/runs/1").status() == 404 and saved_payments() == []
+
+    path = "/months/2026-11/lines?provider_id={lee.center.id}&limit=1"
+    first = wanda.get(path)
+    expect scenes.summary(first, "items", ["id"]) == ["1"]
+    expect scenes.summary(wanda.get("{path}&after={first.text_at("next")}"), "items", ["id"])
+      == ["2"]
+
+    expect finishes(wanda.post("/months/2026-11/runs", ""))
+    expect saved_payments() == ["center 50.00 0.00", "center 50.00 0.00"]
+  })
+}
+
 test "two runs and a caseworker together pay each family once" {
   with_rules(() => {
     (lee, _, _) = (add_attending("lee"), add_attending("kim"), add_shared_child("idle"))
