@@ -1,10 +1,10 @@
-// These find each route by themselves, including any that's added later.
+// Tests of every route. The first two find each by themselves, including any that's added later.
 import json
 import keys { KeyChecks }
 import sim
 import server/access_test { Customer }
 import server/request_search
-import server/scenarios
+import server/scenarios { BodyType, TestClient }
 import server/test_db
 import ./scenes { AwardBody, SharedChild, add_person, add_shared_child, admin, with_rules }
 
@@ -124,4 +124,105 @@ test "no sequence of requests panics or breaks one of the database's rules" (
 ) {
   set_time_limit(20m)
   request_search.run(with_rules, seed, set_up_family, requests: 200)
+}
+
+// ## Nothing that a caller asks for is ignored
+
+// A request for each route that needs a token. As they stand, they all work.
+fn requests_that_work() -> List<(TestClient, Text, Text, Text)> {
+  lee = add_shared_child("lee")
+  lee.attend(lee.center, ["2027-02-01 08:00-12:00", "2027-02-02 08:00-12:00"])
+  _ = lee.pay("2027-02")
+  _ = scenes.reverse_lines([1])
+  _ = lee.center.submit(lee.child_id, ["2027-02-03 08:00-12:00"])
+  award = AwardBody { provider_ids: [lee.center.id] }
+  renewal = AwardBody { ..award, first_day: "2028-01-01", last_day: "2028-12-31" }
+  sheet = `{"lines":[{"date":"2027-02-04","start":"08:00","end":"12:00"}]}`
+  [
+    (lee.center.client, "POST", "/children/1/sheets", sheet),
+    (lee.parent.client, "POST", "/confirmations", `{"line_ids":[3]}`),
+    (lee.parent.client, "POST", "/disputes", `{"line_ids":[3]}`),
+    (admin(), "POST", "/corrections", `{"line_ids":[3],"end":"11:00"}`),
+    (admin(), "DELETE", "/lines/3", ""),
+    (admin(), "POST", "/accounts", `{"name":"Bo","role":"parent"}`),
+    (admin(), "POST", "/accounts/4/token", ""),
+    (admin(), "DELETE", "/accounts/4/token", ""),
+    (admin(), "PUT", "/rules/2027-06", scenes.usual_rules),
+    (admin(), "POST", "/families", `{"name":"Kim","parent_ids":[2],"contribution":0}`),
+    (admin(), "PUT", "/families/1/parents", parents_body([2])),
+    (admin(), "PUT", "/families/1/contributions/2027-06", `{"amount":1}`),
+    (admin(), "POST", "/families/1/children", `{"name":"Mia"}`),
+    (admin(), "PUT", "/awards/1", json.encode(award)),
+    (admin(), "POST", "/children/1/awards", json.encode(renewal)),
+    (admin(), "DELETE", "/awards/2", ""),
+    (admin(), "POST", "/families/1/months/2027-02/payments", ""),
+    (admin(), "POST", "/months/2027-01/runs", ""),
+    (admin(), "POST", "/reversals", scenes.reversal_body([2])),
+    (admin(), "POST", "/providers/3/repayments", `{"amount":1}`),
+    (admin(), "GET", "/accounts", ""),
+    (admin(), "GET", "/families", ""),
+    (admin(), "GET", "/children", ""),
+    (admin(), "GET", "/children/1/awards", ""),
+    (admin(), "GET", "/rules/2027-02", ""),
+    (admin(), "GET", "/months/2027-02/lines", ""),
+    (admin(), "GET", "/months/2027-02/flagged-lines", ""),
+    (admin(), "GET", "/months/2027-02/payments", ""),
+    (admin(), "GET", "/months/2027-02/adjustments", ""),
+    (admin(), "GET", "/families/1/months/2027-02", ""),
+    (admin(), "GET", "/payments/1", ""),
+    (admin(), "GET", "/providers/3/balance", ""),
+    (admin(), "GET", "/runs/1", ""),
+  ]
+}
+
+fn all_rows() -> List<List<Text?>> {
+  test_db.rows("""
+    select query_to_xml('select * from ' || tablename || ' each order by each::text', true, true, '')::text
+    from pg_tables where schemaname = 'public' and tablename not like 'st_%' order by tablename
+    """)
+}
+
+// No name takes the value `?`. So a route that answers 200 has neither read it nor refused it.
+test "every route either reads a name in its query, or refuses it and does nothing" {
+  set_time_limit(2m)
+  with_rules(() => {
+    for (client, method, path, body) in requests_that_work() {
+      before = all_rows()
+      for name in ["after", "limit", "child_id", "family_id", "provider_id", "id", "dry_run"] {
+        reply = client.call(method, "{path}?{name}=%3F", body)
+        expect reply.status() == 400 and reply.body.contains(name)
+      }
+
+      expect all_rows() == before
+      expect client.call(method, path, body).status() < 300
+    }
+  })
+}
+
+test "a run or a payment takes no body, or one that asks for nothing" {
+  with_rules(() => {
+    lee = add_shared_child("lee")
+    lee.attend(lee.center, ["2027-02-01 08:00-12:00"])
+    (path, status) =
+      each(("/months/2027-02/runs", 202), ("/families/1/months/2027-02/payments", 200))
+    before = all_rows()
+    for body in [
+      `{"family_id":1}`,
+      `{"dry_run":null}`,
+      `{}{}`,
+      `[]`,
+      `null`,
+      `""`,
+      "1",
+      "family_id=1",
+      " ",
+    ] {
+      for kind in [BodyType.json, :form, :text] {
+        expect admin().post(path, body, kind).status() == 400
+      }
+    }
+
+    expect all_rows() == before
+    for body in ["", `{}`, " \{ }\n"] { expect admin().post(path, body).status() == status }
+  })
 }
