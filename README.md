@@ -72,6 +72,10 @@ Staff are caseworkers and admins. Where anyone may call, a parent sees only thei
 and a provider only their own. A list has `items`, and perhaps a `next` to send as `?after=`. A
 write that repeats an `Idempotency-Key` header gets the first reply, unless it makes a token.
 
+A list takes `after`, `limit` and the filters below, and other routes take no query. Any other name
+gets 400, with that name as the `field`, and nothing is done. A run and a family's payment need no
+body, and get 400 for any but `{}`.
+
 | Route | Who | What it does |
 |-|-|-|
 | `POST /accounts` | Admin | Adds a `parent`, `provider`, `caseworker` or `admin` |
@@ -187,6 +191,7 @@ rules and contribution that a line was paid under, or the record of which times 
   differ. NOTES.md says what can still be inferred.
 - That no request changes a paid month's rules or contribution, and that a month with no rules can
   always be given some.
+- That no route ignores a name in its query.
 - That no request panics or breaks a database rule, by a search with 128 seeds.
 - Simultaneous requests, and a sample of the crashes and faults that can happen during a run, a
   reversal or a correction.

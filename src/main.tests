@@ -199,6 +199,32 @@ test "every route either reads a name in its query, or refuses it and does nothi
   })
 }
 
+test "each list takes its own filters, and a stranger still gets 401" {
+  with_rules(() => {
+    _ = add_shared_child("lee")
+    for (paths, filters) in [
+      (["/accounts", "/families"], ""),
+      (["/children", "/children/1/awards"], ""),
+      (["/months/2027-02/lines", "/months/2027-02/flagged-lines"], "child_id=1&provider%5Fid=3"),
+      (["/months/2027-02/payments", "/months/2027-02/adjustments"], "family_id=1&provider_id=3"),
+    ] {
+      for path in paths {
+        for method in ["GET", "HEAD"] {
+          expect admin().call(method, "{path}?after=&limit=1&{filters}", "").status() == 200
+        }
+
+        for (query, name) in [("Limit=1", "Limit"), ("limit=1&x", "x"), ("a%20b=", "a b")] {
+          expect admin().get("{path}?{query}").text_at("field") == name
+        }
+
+        expect scenarios.anonymous().get("{path}?x=1").status() == 401
+      }
+    }
+
+    expect scenarios.anonymous().get("/healthz?x=1").status() == 200
+  })
+}
+
 test "a run or a payment takes no body, or one that asks for nothing" {
   with_rules(() => {
     lee = add_shared_child("lee")

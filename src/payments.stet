@@ -11,6 +11,7 @@ import ./access { Office, Viewer }
 import ./allotment { Held }
 import ./care { Month, Usd }
 import ./ledger
+import ./requests
 import ./rules { DayKind }
 import ./settlement
 
@@ -27,7 +28,8 @@ pub fn add_routes(edit router: http.Router<Text>) {
 
 data Paid is Json { payment_ids: List<Int> }
 
-fn pay_family(office: Office, edit tx: Tx, id: Int, month: Month) -> Paid {
+fn pay_family(office: Office, edit tx: Tx, id: Int, month: Month, body: http.Body) -> Paid {
+  requests.check_no_fields(body)
   Paid { payment_ids: ledger.pay(office, edit tx, id, month) }
 }
 

@@ -13,6 +13,7 @@ import ./access { Office }
 import ./accounts { Added }
 import ./care { Month }
 import ./ledger
+import ./requests
 
 pub fn add_routes(edit router: http.Router<Text>) {
   router.change("POST /months/:month/runs", start)
@@ -20,7 +21,8 @@ pub fn add_routes(edit router: http.Router<Text>) {
   router.background(pay_due_families)
 }
 
-fn start(office: Office, edit tx: Tx, month: Month) -> Accepted<Added> {
+fn start(office: Office, edit tx: Tx, month: Month, body: http.Body) -> Accepted<Added> {
+  requests.check_no_fields(body)
   ledger.check_has_ended(month)
   _ = ledger.rules_for(edit tx, month)
   run = row.required(

@@ -1,0 +1,50 @@
+// Refuses what a request asks for and its route would ignore. A caller who adds a filter that isn't
+// there would otherwise have the route act on everything.
+import error
+import json { Json }
+import url
+import server/http
+
+// main passes this to the server, so a route takes no query until it's listed in `query_names`.
+pub data KnownNamesOnly {}
+
+pub KnownNamesOnly is http.Order<Text> {
+  fn answer(self, edit arrived: http.Arrived<Text>, steps: http.OrderSteps<Text>) -> http.Response {
+    arrived.require_path()
+    route = arrived.require_route()
+    known = query_names(arrived.pattern(route), route.writes)
+    if first_unknown(arrived.request(), known) is some(name) {
+      arrived.require_caller()
+      fail error.with_field(error.bad_request("isn't a name that this route's query takes"), name)
+    }
+
+    arrived.run(steps, route)
+  }
+}
+
+// These are the fields of each handler's `http.Query` parameters.
+fn query_names(pattern: Str, writes: Bool) -> List<Text> {
+  if writes { return [] }
+  paging: List<Text> = ["after", "limit"]
+  match pattern {
+    "/accounts" | "/families" | "/children" | "/children/:id/awards" => paging
+    "/months/:month/lines" | "/months/:month/flagged-lines" => paging + ["child_id", "provider_id"]
+    "/months/:month/payments" | "/months/:month/adjustments" => paging + ["family_id", "provider_id"]
+    else => []
+  }
+}
+
+fn first_unknown(request: http.Request, known: [Text]) -> Text? {
+  (_, query) = request.target().cut('?')
+  url.parse_query(try query).first_where(param => not known.has(param.name))?.name
+}
+
+data NoFields is Json {}
+
+// For a route that needs no body, and takes only `{}`.
+pub fn check_no_fields(body: http.Body) {
+  if body.bytes.is_empty() { return }
+  _ = json.decode_strict<NoFields>(body.bytes) catch _ {
+    fail error.bad_request("this route takes no body but \{}")
+  }
+}
