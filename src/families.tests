@@ -1,6 +1,6 @@
 import keys { KeyChecks }
 import server/scenarios
-import ./scenes { add_household, add_person, admin, with_server }
+import ./scenes { add_household, add_person, admin, outcome, reverse_lines, with_server }
 
 with scenarios, Keys, KeyChecks = scenes.test_keys()
 
@@ -54,5 +54,34 @@ test "a contribution changes from a month on, but never for one that's been paid
     kims = add_household("kim")
     expect admin().put("/families/{kims.id}/contributions/2026-12", `{"amount":5}`).status() == 204
     expect admin().put("{path}/2026-11", `{"amount":5}`).text_at("code") == "already_paid"
+  })
+}
+
+fn set_november(amount: Int) -> scenarios.Reply {
+  admin().put("/families/1/contributions/2026-11", "\{\"amount\":{amount}}")
+}
+
+test "a mistyped contribution is put right once all of the month's care is reversed" {
+  scenes.with_rules(() => {
+    lee = scenes.add_shared_child("lee", contribution: 130, weekly_hours: 50)
+    sheet = scenes.november_weekdays("08:00-17:00")
+    week = sheet[..5].map(line => line[..])
+    lee.attend(lee.center, week)
+    _ = lee.pay("2026-11")
+    _ = reverse_lines([1, 2, 3, 4])
+    expect outcome(set_november(13)) == "409 already_paid"
+    _ = reverse_lines([5])
+    adjustments = admin().get("/months/2026-11/adjustments").body
+    expect set_november(13).status() == 204
+    expect lee.center.balance() == "120.00 0.00 0.00 120.00"
+    expect outcome(admin().put("/rules/2026-11", scenes.usual_rules)) == "409 already_paid"
+
+    lee.attend(lee.center, week)
+    _ = lee.pay("2026-11")
+    fields: List<Str> = ["gross", "contribution", "recovered", "payable"]
+    expect scenes.summary(admin().get("/months/2026-11/payments"), "items", fields)
+      == ["250.00 130.00 0.00 120.00", "250.00 13.00 120.00 117.00"]
+    expect admin().get("/months/2026-11/adjustments").body == adjustments
+    expect outcome(set_november(13)) == "409 already_paid"
   })
 }
