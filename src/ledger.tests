@@ -25,7 +25,7 @@ const dates: List<ModelDate> = [
 
 const months: List<Text> = ["2026-01", "2026-11", "2026-12", "2027-01"]
 
-// Provider 0 is a center, and 1 a home. The rules and the contribution both change in 2027.
+// Provider 0 is a center, and 1 a home. The rules change in 2027.
 fn model_price(month: Str, provider: Int, hours: Int) -> Int {
   if hours == 0 { return 0 }
   if month == "2027-01" {
@@ -33,10 +33,6 @@ fn model_price(month: Str, provider: Int, hours: Int) -> Int {
   }
 
   if hours >= 5 { [50, 35][provider] } else { [30, 20][provider] }
-}
-
-fn model_contribution(month: Str) -> Int {
-  if month == "2027-01" { 25 } else { 45 }
 }
 
 // Its id is its position, counting from 1. It's paid from its start, an hour at a time.
@@ -77,6 +73,12 @@ data Model {
   terms: List<List<Terms>>,
   entries: List<Entry> = [],
   purses: List<Purse> = [Purse {}, Purse {}],
+  contributions: Map<Text, Int> = Map.of_pairs([("2026-01", 45), ("2027-01", 25)]),
+}
+
+// The month of the contribution that's in force.
+fn Model.contribution_from(self, month: Text) -> Text {
+  @contributions.keys().filter(from => from <= month).max() else panic("the first month has one")
 }
 
 fn Model.award_body(self, award: Int, terms: Terms) -> AwardBody {
@@ -208,6 +210,17 @@ fn Model.raise_award(edit self, child: Int, award: Int) {
   raised = Terms { ..terms, hours: terms.hours + 2, absences: terms.absences + 1 }
   expect @award_body(award, raised).replace(terms.id).status() == 204
   @terms[child][award] = raised
+}
+
+fn Model.change_contribution(edit self, month: Text, amount: Int) {
+  var after = copy self
+  after.contributions[month] = amount
+  is_refused =
+    @entries.any(entry => entry.paid_hours > 0 and after.contribution_from(entry.month()) == month)
+  body = json.object().put("amount", amount).finish()
+  reply = admin().put("/families/1/contributions/{month}", body)
+  expect scenes.outcome(reply) == if is_refused { "409 already_paid" } else { "204" }
+  if not is_refused { self = after }
 }
 
 // `used` has an award's number for each hour or absence that's been paid. The first award counts
@@ -382,7 +395,7 @@ fn Model.check_payments(self, month: Str) {
   }
 
   expect @purses.sum(purse => purse.share(month))
-    == min(model_contribution(month), @earned(month, 0) + @earned(month, 1)) * 100
+    == min(@contributions[@contribution_from(month)], @earned(month, 0) + @earned(month, 1)) * 100
 }
 
 fn Model.take_step(edit self, edit rng: Rng) {
@@ -427,6 +440,22 @@ fn Model.reverse_some(edit self, edit rng: Rng) {
   @reverse(picked)
 }
 
+// Reverses all of a month, a provider at a time, and tries for another contribution after each.
+fn Model.start_over(edit self, month: Text, edit rng: Rng) {
+  for provider in 0..2 {
+    paid = List
+      .filled_by(@entries.size, at => at)
+      .filter(
+        at => @entries[at].provider == provider
+          and @entries[at].is_in(month)
+          and @entries[at].paid_hours > 0
+      )
+
+    if not paid.is_empty() { @reverse(paid) }
+    @change_contribution(month, rng.below(90))
+  }
+}
+
 // Mostly it's one of the newest lines, and its times move by an hour or not at all.
 fn Model.correct_some(edit self, edit rng: Rng) {
   if @entries.is_empty() { return }
@@ -460,15 +489,19 @@ test "the lines and payments of any history are those of a plain model" (seed: u
     for _ in 0..50 {
       model.take_step(edit rng)
       if rng.below(3) == 0 { model.correct_some(edit rng) }
+      if rng.below(10) == 0 {
+        model.change_contribution(months[rng.below(months.size)], rng.below(90))
+      }
     }
 
     for month in months { model.pay(month) }
 
     // Now that there's something to reverse, reversals and checks come among the other steps.
     for _ in 0..40 {
-      match rng.below(10) {
-        0 | 1 => model.reverse_some(edit rng)
-        2 => model.repay(rng.below(2), 1 + rng.below(3000))
+      match rng.below(21) {
+        0..=3 => model.reverse_some(edit rng)
+        4 | 5 => model.repay(rng.below(2), 1 + rng.below(3000))
+        6 => model.start_over(months[rng.below(months.size)], edit rng)
         else => model.take_step(edit rng)
       }
 
