@@ -8,9 +8,9 @@ Rules 1 to 6 count only care that hasn't been reversed.
 1. Two providers are never paid for the same minute of my child's care, and nobody is paid twice.
 2. My child's paid hours in a week stay within the award, across all providers together.
 3. My child's paid absences in a year stay within the award, across all providers together.
-4. My family's contribution is borne exactly once a month, as far as the earnings go, however many
-   children, providers, payments and reversals there are. It never leaves a provider with less than
-   nothing.
+4. My family's contribution that's in force is borne exactly once a month, as far as the earnings go,
+   however many children, providers, payments and reversals there are, and even when it's changed
+   during a payment. It never leaves a provider with less than nothing.
 5. Only care that a caseworker approved and a parent confirmed is paid.
 6. Care that's confirmed, approved and within the award is paid at the office's rates, even if it
    comes in late.
@@ -68,9 +68,11 @@ Rules 1 to 6 count only care that hasn't been reversed.
 - `largest_first` takes it from the provider who earned most, then the next. In a tie, the older
   account goes first.
 - A month can be paid only after it has ended. Rules and contributions apply until the next month
-  that has its own. They're refused if one of those months has been paid, to anyone for the rules,
-  or for that family for a contribution, even if all of it has since been reversed. So once a later
-  month is paid, an earlier one can get its own only if a change was already entered in between.
+  that has its own. Rules are refused if one of those months has been paid to anyone, even if all of
+  it has since been reversed. A contribution is refused only while the family has paid care in one of
+  them that isn't reversed (both 409 `already_paid`). So while a later month stays paid, an earlier one
+  can get its own only if a change was already entered in between.
+- Changing a contribution leaves earlier payments, adjustments and debts as they are.
 - A provider is told the ids of the lines that overlap theirs, but not whose they are or their times.
   They can still find those times, by submitting or correcting lines and seeing which overlap. A hold
   tells them that the hours or absences have run out. Their share of the contribution, an adjustment

@@ -85,7 +85,7 @@ body, and get 400 for any but `{}`.
 | `GET /rules/:month` | Anyone | Shows the rules in force |
 | `POST /families`, `POST /families/:id/children` | Staff | Adds one |
 | `PUT /families/:id/parents` | Staff | Replaces its `parent_ids` |
-| `PUT /families/:id/contributions/:month` | Staff | Sets the `amount` from that month on |
+| `PUT /families/:id/contributions/:month` | Staff | Sets the `amount` from that month on, unless it would apply to paid care that isn't reversed |
 | `POST /children/:id/awards`, `PUT`, `DELETE /awards/:id` | Staff | Adds, amends or removes an award |
 | `GET /children`, `GET /children/:id/awards` | Anyone | Lists them |
 | `POST /children/:id/sheets` | Provider | Submits `lines`. An absence has `"kind": "absent"` and its usual times |
@@ -189,8 +189,8 @@ rules and contribution that a line was paid under, or the record of which times 
   is tried as other families, as each role, and as a parent who has left. Replies to another family,
   and to the child's other provider, are compared between two worlds whose private records or debts
   differ. NOTES.md says what can still be inferred.
-- That no request changes a paid month's rules or contribution, and that a month with no rules can
-  always be given some.
+- That no request changes a paid month's rules, or the contribution of a month that has paid care
+  which isn't reversed, and that a month with no rules can always be given some.
 - That no route ignores a name in its query.
 - That no request panics or breaks a database rule, by a search with 128 seeds.
 - Simultaneous requests, and a sample of the crashes and faults that can happen during a run, a

@@ -160,12 +160,8 @@ test "hours and an absence come back, and reversed care no longer binds the awar
     // Line 2 was paid in two pieces.
     expect changes(reverse_lines([2, 3])) == ["4 -70.00 0.00 -70.00"]
     expect admin().delete("/awards/{lee.award_id}").status() == 204
-    for refused in [
-      admin().put("/rules/2026-11", usual_rules),
-      admin().put("/families/1/contributions/2026-11", `{"amount":1}`),
-    ] {
-      expect refused.text_at("code") == "already_paid"
-    }
+    expect admin().put("/rules/2026-11", usual_rules).text_at("code") == "already_paid"
+    expect admin().put("/families/1/contributions/2026-11", `{"amount":1}`).status() == 204
   })
 }
 

@@ -1,9 +1,8 @@
 import keys { KeyChecks }
-import tasks
 import server/scenarios { Reply }
 import ./scenes {
   AwardBody, SeenLine, SharedChild, add_person, add_shared_child, admin, correct_lines, outcome,
-  reverse_lines, saved_payments, summary, with_rules,
+  race, reverse_lines, saved_payments, summary, with_rules,
 }
 
 with scenarios, Keys, KeyChecks = scenes.test_keys()
@@ -264,15 +263,6 @@ test "a provider who undoes a caseworker's correction has to ask the parent agai
       == 204
     _ = lee.pay("2026-11")
     expect saved_payments() == ["center 50.00 0.00"]
-  })
-}
-
-// Sends two requests at about the same time, in runs that give each up to five steps' head start.
-fn race(step: Duration, send: fn(Int) -> Reply) -> List<Text> {
-  head_start = step * each(-5..=5)
-  tasks.map_index(2, i => {
-    scenarios.wait(max(if i == 0 { head_start } else { -head_start }, 0ms))
-    outcome(send(i))
   })
 }
 

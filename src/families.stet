@@ -64,19 +64,20 @@ fn check_exists(office: Office, edit tx: Tx, id: Int) {
 
 data NewContribution is Json { amount: Amount }
 
-// It applies from this month until the next change.
+// It applies from this month until the next change. A month whose care has all been reversed bears
+// nothing any more, and has no spans.
 fn change_contribution(office: Office, edit tx: Tx, id: Int, month: Month, new: NewContribution) {
   check_exists(office, edit tx, id)
   would_change_paid_month = row.required(tx.one<Bool>("""
     select exists (
-      select 1 from {office.payments()}
-      where family_id = {id} and month >= {month.first_day()} and month < (
+      select 1 from {office.spans()} join {office.children()} on child.id = span.child_id
+      where child.family_id = {id} and span.date >= {month.first_day()} and span.date < (
         select coalesce(min(from_month), 'infinity') from {office.contribution_changes()}
         where contribution_change.family_id = {id} and from_month > {month.first_day()}))
     """))
 
   if would_change_paid_month {
-    fail error.conflict("it would apply to a month that's been paid", code: "already_paid")
+    fail error.conflict("it would apply to a month that has paid care", code: "already_paid")
   }
 
   tx.execute("""

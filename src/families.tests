@@ -34,7 +34,7 @@ test "only a parent's account can be made a parent, and only by staff" {
   })
 }
 
-test "a contribution changes from a month on, but never for one that's been paid" {
+test "a contribution changes from a month on, but never for one that has paid care" {
   scenes.with_rules(() => {
     lee = scenes.add_shared_child("lee", contribution: 10)
     path = "/families/{lee.family_id}/contributions"
@@ -83,5 +83,37 @@ test "a mistyped contribution is put right once all of the month's care is rever
       == ["250.00 130.00 0.00 120.00", "250.00 13.00 120.00 117.00"]
     expect admin().get("/months/2026-11/adjustments").body == adjustments
     expect outcome(set_november(13)) == "409 already_paid"
+  })
+}
+
+test "paid care holds the contribution even if it earned nothing, or is a sibling's" {
+  with_server(() => {
+    _ = admin().put("/rules/2026-01", scenes.usual_rules.replace(": 30,", ": 0,"))
+    lee = scenes.add_shared_child("lee", contribution: 130)
+    sibling = scenes.SharedChild { ..lee, child_id: scenes.enroll_child(lee.family_id, "sibling") }
+    _ = scenes.AwardBody { provider_ids: [lee.center.id] }.add_for(sibling.child_id)
+    lee.attend(lee.center, ["2026-11-02 08:00-17:00"])
+    sibling.attend(lee.center, ["2026-11-30 08:00-09:00"])
+    _ = lee.pay("2026-11")
+    expect scenes.summary(reverse_lines([1]), "adjustments", ["gross"]) == ["-50.00"]
+    expect outcome(set_november(13)) == "409 already_paid"
+  })
+}
+
+test "a contribution that's put right during a payment is borne in full, or is refused" {
+  set_time_limit(2m)
+  scenes.with_rules(() => {
+    lee = scenes.add_shared_child("lee", contribution: 40)
+    lee.attend(lee.center, ["2026-11-02 08:00-17:00"])
+    _ = lee.pay("2026-11")
+    _ = reverse_lines([1])
+    lee.attend(lee.center, ["2026-11-02 08:00-17:00"])
+    outcomes = scenes.race(30ms, i => if i == 0 { set_november(13) } else { lee.pay("2026-11") })
+    expect outcomes == ["204", "200"] or outcomes == ["409 already_paid", "200"]
+
+    in_force = if outcomes[0] == "204" { "13.00" } else { "40.00" }
+    expect scenes.saved_payments() == ["center 50.00 40.00", "center 50.00 {in_force}"]
+    preview = admin().get("/families/1/months/2026-11")
+    expect preview.text_at("contribution") == in_force and preview.text_at("deducted") == in_force
   })
 }

@@ -2,6 +2,7 @@
 // and clock. The clock starts on Monday 2027-03-01, just after 09:00 UTC.
 import json { Json }
 import keys { FakeKeys }
+import tasks
 import server/db { Schema }
 import server/scenarios { Reply, TestClient, as_user }
 import server/test_db
@@ -187,6 +188,15 @@ pub fn Person.balance(self) -> Text {
 // The reply's status, with its code if it's a 409.
 pub fn outcome(reply: Reply) -> Text {
   if reply.status() == 409 { "409 {reply.text_at("code")}" } else { "{reply.status()}" }
+}
+
+// Sends two requests at about the same time, in runs that give each up to five steps' head start.
+pub fn race(step: Duration, send: fn(Int) -> Reply) -> List<Text> {
+  head_start = step * each(-5..=5)
+  tasks.map_index(2, i => {
+    scenarios.wait(max(if i == 0 { head_start } else { -head_start }, 0ms))
+    outcome(send(i))
+  })
 }
 
 // Has a text for each item of the list at `path`, with those fields' values.
