@@ -205,11 +205,70 @@ fn Model.correct(edit self, by: Int?, picked: [Int], from: Int?, to: Int?) {
   @entries = after
 }
 
+// The child's paid hours in the fullest week in which the award has paid, and their dates of paid
+// absence in the fullest year in which it has paid one.
+fn Model.fullest(self, child: Int, award: Int) -> (Int, Int) {
+  paid = @entries.filter(each => each.child == child and each.paid_hours > 0)
+  var hours = 0, absences = 0
+  for own in paid {
+    date = dates[own.day]
+    if date.award != award { continue }
+    hours = max(
+      hours,
+      paid.filter(each => dates[each.day].week == date.week).sum(each => each.paid_hours),
+    )
+    if not own.is_absent { continue }
+    in_year = paid.filter(each => each.is_absent and each.is_in(date.text[..4]))
+    absences = max(absences, Set.of(in_year.map(each => each.day)).size)
+  }
+
+  (hours, absences)
+}
+
+fn Model.amend_award(edit self, child: Int, award: Int, hours: Int, absences: Int) {
+  before = @terms[child][award]
+  (paid_hours, paid_absences) = @fullest(child, award)
+  is_refused =
+    hours < min(before.hours, paid_hours) or absences < min(before.absences, paid_absences)
+  after = Terms { ..before, hours, absences }
+  expect @award_body(award, after).replace(before.id).status() == if is_refused { 409 } else { 204 }
+  if not is_refused { @terms[child][award] = after }
+  @check_within_awards()
+}
+
 fn Model.raise_award(edit self, child: Int, award: Int) {
   terms = @terms[child][award]
-  raised = Terms { ..terms, hours: terms.hours + 2, absences: terms.absences + 1 }
-  expect @award_body(award, raised).replace(terms.id).status() == 204
-  @terms[child][award] = raised
+  @amend_award(child, award, terms.hours + 2, terms.absences + 1)
+}
+
+// One figure or both are set to within one of what's been paid.
+fn Model.trim_award(edit self, edit rng: Rng) {
+  (child, award) = (if rng.below(4) == 0 { 1 } else { 0 }, rng.below(2))
+  terms = @terms[child][award]
+  (paid_hours, paid_absences) = @fullest(child, award)
+  hours = max(paid_hours - 1 + rng.below(3), 0)
+  absences = max(paid_absences - 1 + rng.below(3), 0)
+  match rng.below(3) {
+    0 => @amend_award(child, award, hours, terms.absences)
+    1 => @amend_award(child, award, terms.hours, absences)
+    else => @amend_award(child, award, hours, absences)
+  }
+}
+
+// However the awards were amended, no week or year is above the largest that paid in it.
+fn Model.check_within_awards(self) {
+  paid = @entries.filter(each => each.paid_hours > 0)
+  for _, week in paid.group_by(each => (each.child, dates[each.day].week)) {
+    hours = week.sum(each => each.paid_hours)
+    expect week.any(each => hours <= @terms[each.child][dates[each.day].award].hours)
+  }
+
+  for _, year in paid
+      .filter(each => each.is_absent)
+      .group_by(each => (each.child, each.is_in("2026"))) {
+    absences = Set.of(year.map(each => each.day)).size
+    expect year.any(each => absences <= @terms[each.child][dates[each.day].award].absences)
+  }
 }
 
 fn Model.change_contribution(edit self, month: Text, amount: Int) {
@@ -277,6 +336,7 @@ fn Model.pay(edit self, month: Str) {
   }
 
   @check_lines(month)
+  @check_within_awards()
   @check_payments(month)
 }
 
@@ -506,6 +566,7 @@ test "the lines and payments of any history are those of a plain model" (seed: u
       }
 
       if rng.below(4) == 0 { model.correct_some(edit rng) }
+      if rng.below(5) == 0 { model.trim_award(edit rng) }
     }
 
     for month in months { model.pay(month) }
