@@ -6,8 +6,9 @@ None.
 ## Rules that must always hold
 Rules 1 to 6 count only care that hasn't been reversed.
 1. Two providers are never paid for the same minute of my child's care, and nobody is paid twice.
-2. My child's paid hours in a week stay within the award, across all providers together.
-3. My child's paid absences in a year stay within the award, across all providers together.
+2. My child's paid hours in a week stay within the award, across all providers together, even when
+   it's lowered during a payment.
+3. So do my child's paid absences in a year.
 4. My family's contribution that's in force is borne exactly once a month, as far as the earnings go,
    however many children, providers, payments and reversals there are, and even when it's changed
    during a payment. It never leaves a provider with less than nothing.
@@ -60,8 +61,11 @@ Rules 1 to 6 count only care that hasn't been reversed.
   that date's, whichever is larger.
 - When an award is followed by a smaller one, the order of payment can matter. With 10 absences
   until June and 2 from July, three in each month pay 3 if June goes first, and 5 if July does.
-- While an award has paid care that isn't reversed, it can't be removed, its hours and absences can't
-  be lowered, and it has to keep that care's dates and providers.
+- While an award has paid care that isn't reversed, it can't be removed, and it has to keep that
+  care's dates and providers. Its hours can be lowered as far as the child's paid total in the fullest
+  week in which it has paid. Its absences can be lowered as far as the child's dates of paid absence in
+  the fullest calendar year in which it has paid one. Both count all providers and awards, and nothing
+  that's reversed. Going lower gets 409, but a figure that isn't lowered is never refused.
 - The contribution is the family's, and not each child's. It's divided among the providers in the
   month's first payments, and later ones bear only what those couldn't cover, even under
   `proportional`. What the month's care can't cover isn't carried into another month.

@@ -86,7 +86,7 @@ body, and get 400 for any but `{}`.
 | `POST /families`, `POST /families/:id/children` | Staff | Adds one |
 | `PUT /families/:id/parents` | Staff | Replaces its `parent_ids` |
 | `PUT /families/:id/contributions/:month` | Staff | Sets the `amount` from that month on, unless it would apply to paid care that isn't reversed |
-| `POST /children/:id/awards`, `PUT`, `DELETE /awards/:id` | Staff | Adds, amends or removes an award |
+| `POST /children/:id/awards`, `PUT`, `DELETE /awards/:id` | Staff | Adds, amends or removes an award. It can be lowered as far as what's been paid |
 | `GET /children`, `GET /children/:id/awards` | Anyone | Lists them |
 | `POST /children/:id/sheets` | Provider | Submits `lines`. An absence has `"kind": "absent"` and its usual times |
 | `POST /confirmations` | Parent | Confirms `lines` with the times seen, or `line_ids` that were never corrected |
@@ -161,7 +161,7 @@ its provider's earnings, no balance is below 0, and a reversal doesn't raise wha
 that isn't reversed:
 - No minute is paid twice, and only confirmed and approved time is paid.
 - A line gains no minute while it's confirmed, and the times first submitted are never lost.
-- No week or year is above the largest award that paid in it.
+- No week or year is above the largest award that paid in it, even when an award is lowered.
 - A day's minutes are those paid on its provider's lines, and its kind and amount follow the rules in
   force. It's in a payment for its own family and month, and a payment is the sum of its days.
 - The contribution is borne once a month, counting payments and adjustments.

@@ -155,7 +155,8 @@ test "hours and an absence come back, and reversed care no longer binds the awar
       == ["2026-12-01 15.00", "2026-12-08 35.00"]
     without_center = AwardBody { ..award, provider_ids: [lee.home.id] }
     expect without_center.replace(lee.award_id).status() == 204
-    expect AwardBody { ..without_center, weekly_hours: 9 }.replace(lee.award_id).status() == 409
+    expect AwardBody { ..without_center, weekly_hours: 4.95 }.replace(lee.award_id).status() == 409
+    expect AwardBody { ..without_center, weekly_hours: 5 }.replace(lee.award_id).status() == 204
 
     // Line 2 was paid in two pieces.
     expect changes(reverse_lines([2, 3])) == ["4 -70.00 0.00 -70.00"]

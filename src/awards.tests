@@ -132,3 +132,44 @@ test "an award is lowered only as far as what all awards paid in its week and ye
     expect held_in("2026-07") == ["4 over_weekly_hours", "5 no_absences_left"]
   })
 }
+
+test "a figure that isn't lowered is never refused, though another award paid more beside it" {
+  with_rules(() => {
+    lee = add_shared_child("lee")
+    (first, _) = split_at_july(lee)
+    small = AwardBody { ..first, weekly_hours: 5, paid_absences: 1 }
+    expect small.replace(1).status() == 204
+    lee.attend(lee.center, [
+      "2026-06-30 08:00-09:00 absent",
+      "2026-07-05 08:00-17:00 absent",
+      "2026-12-31 08:00-17:00 absent",
+    ])
+    for month in ["2026-06", "2026-07", "2026-12"] { _ = lee.pay(month) }
+    expect [
+      small,
+      AwardBody { ..small, weekly_hours: 6, paid_absences: 2 },
+      AwardBody { ..small, weekly_hours: 5.95, paid_absences: 2 },
+      AwardBody { ..small, weekly_hours: 6, paid_absences: 1 },
+    ].map(terms => terms.replace(1).status()) == [204, 204, 409, 409]
+  })
+}
+
+test "an award that's lowered during a payment limits it, or is refused" {
+  set_time_limit(5m)
+  with_rules(() => {
+    lee = add_shared_child("lee")
+    (_, second) = split_at_july(lee)
+    lee.attend(lee.center, ["2026-07-01 08:00-13:00 absent"])
+    _ = lee.pay("2026-07")
+    lee.attend(lee.home, ["2026-07-02 08:00-13:00 absent"])
+    lowered =
+      each(AwardBody { ..second, weekly_hours: 5 }, AwardBody { ..second, paid_absences: 1 })
+    outcomes = scenes.race(30ms, i => if i == 0 { lowered.replace(2) } else { lee.pay("2026-07") })
+    if outcomes == ["204", "200"] {
+      expect saved_payments() == ["center 50.00 0.00"]
+    } else {
+      expect outcomes == ["409", "200"]
+      expect saved_payments() == ["center 50.00 0.00", "home 35.00 0.00"]
+    }
+  })
+}

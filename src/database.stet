@@ -554,6 +554,29 @@ pub Migrations is db.Schema {
         or (new.start_minute >= old.start_minute and new.end_minute <= old.end_minute)
         """,
     ),
+
+    // A figure that's lowered has to cover each week, or year, in which the award has paid. That
+    // counts what the child's other awards paid there too.
+    db_rules.on_update(
+      "award_covers_what_is_paid_v2",
+      "award",
+      """
+        not exists (
+          select 1 from span where span.child_id = new.child_id and span.award_id = new.id
+            and span.date not between new.first_day and new.last_day)
+        and (new.weekly_hours >= old.weekly_hours or not exists (
+          select 1 from span where span.child_id = new.child_id
+          group by span.date - extract(isodow from span.date)::int
+          having bool_or(span.award_id = new.id)
+            and sum(span.end_minute - span.start_minute) > new.weekly_hours * 60))
+        and (new.paid_absences >= old.paid_absences or not exists (
+          select 1 from span where span.child_id = new.child_id and span.kind = 'absent'
+          group by extract(year from span.date)
+          having bool_or(span.award_id = new.id) and count(distinct span.date) > new.paid_absences))
+        """,
+      message: "An award has to cover its paid dates, and all that's paid in their weeks and years.",
+    ),
+    db_rules.drop("award_covers_what_is_paid"),
   ]
 }
 

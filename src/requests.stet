@@ -29,7 +29,8 @@ fn query_names(pattern: Str, writes: Bool) -> List<Text> {
   match pattern {
     "/accounts" | "/families" | "/children" | "/children/:id/awards" => paging
     "/months/:month/lines" | "/months/:month/flagged-lines" => paging + ["child_id", "provider_id"]
-    "/months/:month/payments" | "/months/:month/adjustments" => paging + ["family_id", "provider_id"]
+    "/months/:month/payments" | "/months/:month/adjustments" =>
+      paging + ["family_id", "provider_id"]
     else => []
   }
 }

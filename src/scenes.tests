@@ -185,9 +185,10 @@ pub fn Person.balance(self) -> Text {
   ["overpaid", "recovered", "repaid", "owed"].map(field => reply.text_at(field)).join(" ")
 }
 
-// The reply's status, with its code if it's a 409.
+// The reply's status, with its code if it's a 409 that has one.
 pub fn outcome(reply: Reply) -> Text {
-  if reply.status() == 409 { "409 {reply.text_at("code")}" } else { "{reply.status()}" }
+  has_code = reply.status() == 409 and reply.body.contains(`"code":`)
+  if has_code { "409 {reply.text_at("code")}" } else { "{reply.status()}" }
 }
 
 // Sends two requests at about the same time, in runs that give each up to five steps' head start.
