@@ -58,12 +58,16 @@ def add_person(**fields):
     return id, call("POST", f"/accounts/{id}/token")["token"]
 
 
-def add_child(family, providers):
-    child = call("POST", f"/families/{family}/children", {"name": "Mia"})["id"]
-    call("POST", f"/children/{child}/awards", {
+def largest_award(providers):
+    return {
         "first_day": "0001-01-01", "last_day": "9999-12-31", "weekly_hours": 168,
         "paid_absences": 366, "provider_ids": [id for id, _ in providers],
-    })
+    }
+
+
+def add_child(family, providers):
+    child = call("POST", f"/families/{family}/children", {"name": "Mia"})["id"]
+    call("POST", f"/children/{child}/awards", largest_award(providers))
     return child
 
 
@@ -112,8 +116,27 @@ def check():
         assert [line["paid_minutes"] for line in all_items(f"/months/{month}/lines")] == [18] * 2480
         assert all_items(f"/months/{month}/flagged-lines") == []
 
+    check_amendments(family, child, providers)
     check_reversal(family, child, parent_token, providers)
     check_correction(family, parent_token, providers)
+
+
+def check_amendments(family, child, providers):
+    """The child has been paid for every minute of 62 dates, in 4,960 absences."""
+    def is_refused(path, body):
+        try:
+            call("PUT", path, body)
+            return False
+        except AssertionError as refusal:
+            assert f"{path}: 409" in str(refusal), refusal
+            return True
+
+    [award] = all_items(f"/children/{child}/awards")
+    changes = [{"weekly_hours": 167.95}, {"paid_absences": 61}, {"paid_absences": 62}, {}]
+    assert [is_refused(f"/awards/{award['id']}", {**largest_award(providers), **change})
+            for change in changes] == [True, True, False, False]
+    assert [is_refused(f"/families/{family}/contributions/{month}", {"amount": RATE})
+            for month in ["2025-08", "2025-09"]] == [True, False]
 
 
 def check_reversal(family, child, parent_token, providers):
