@@ -13,7 +13,7 @@ NOTES.md has the rules in detail.
 A parent confirms `lines`, 1 to 1,000 entries such as `{"id": 1, "start": "08:00", "end": "09:00"}`
 with the times that they saw. If any differs from its line, none is confirmed (409 `times_changed`).
 **`line_ids` confirms only lines that have never been corrected.** It gets the same 409 for any other,
-even one that was corrected back, and so is listed with no sign of it.
+even one that was corrected back and is listed as it was submitted. `lines` works for both.
 
 Until any of a line is paid, staff or its provider can correct its times, and the times first
 submitted are kept. The parent is asked again whenever a confirmed line gains a minute, even one that
@@ -29,8 +29,8 @@ of a debt and can't be undone, so check the provider and the amount before you r
 
 Build it with `stet build`, and run `tmp/main` with these settings. It creates its own tables, on
 Postgres 14 or later. Any number of copies can share one database. To upgrade from a build that has
-no corrections, stop all of its copies first. It won't start on that database again. Earlier builds let
-a confirmed line be cut and put back, and kept no record of it, so such a line stays confirmed.
+no corrections, stop all of its copies first. It won't start on that database again. An upgrade leaves
+every confirmed line confirmed, even one that an earlier build let a provider stretch unseen.
 
 | Setting | |
 |-|-|
@@ -149,6 +149,7 @@ is owed, and leaves nothing payable while a debt remains (`recovery_from`).
   which care is paid and not reversed, how much of the contribution has been deducted, and what's owed.
   So that the contribution is deducted just once a month also rests on the database's check, below.
 - That the parent saw a confirmed line's times, which is only tested.
+- That earlier payments still fit an award that has been lowered. The database checks that.
 - Who gets the last hours or absences when there aren't enough, or that neither of two overlapping
   lines is paid.
 - That a calculation finishes without a panic. One that panics pays nothing.
@@ -191,7 +192,8 @@ rules and contribution that a line was paid under, or the record of which times 
   differ. NOTES.md says what can still be inferred.
 - That no request changes a paid month's rules, or the contribution of a month that has paid care
   which isn't reversed, and that a month with no rules can always be given some.
-- That no route ignores a name in its query.
+- Which confirmations are refused, and how far an award can be lowered, by the plain model.
+- That no route ignores a name in its query, and that a run or a payment takes no body but `{}`.
 - That no request panics or breaks a database rule, by a search with 128 seeds.
 - Simultaneous requests, and a sample of the crashes and faults that can happen during a run, a
   reversal or a correction.
