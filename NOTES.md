@@ -82,8 +82,9 @@ Rules 1 to 6 count only care that hasn't been reversed.
   tells them that the hours or absences have run out. Their share of the contribution, an adjustment
   to it and their payment's id hint at what the others earned. Ids count up, so anyone can tell
   roughly how many records the office has.
-- A name in a query is refused even if it has no value. That 400 comes after a 401, and before a 403
-  or any refusal of the route's own. A filter that a list does take filters nothing if it's empty.
+- A name in a query is refused even if it has no value. That 400 comes after a 401, and after the 403
+  of a route that's only for staff or an admin. It comes before any other 403, and before the route's
+  own refusals. A filter that a list does take filters nothing if it's empty.
 - `ADMIN_TOKEN` can only be revoked by changing the setting.
 - A family has up to 10 parents, an award 10 providers, and a provider 8 lines for a child on one
   date. A sheet has up to 248 lines, and a confirmation, dispute, correction or reversal 1,000 ids,

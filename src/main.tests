@@ -225,6 +225,22 @@ test "each list takes its own filters, and a stranger still gets 401" {
   })
 }
 
+test "only the 403 of a route for staff or an admin comes before the 400 for an unknown name" {
+  with_rules(() => {
+    lee = add_shared_child("lee")
+    lee.attend(lee.center, ["2026-11-02 08:00-17:00"])
+    wanda = add_person("wanda", :caseworker).client
+    expect lee.parent.client.get("/accounts?x=1").status() == 403
+    expect wanda.put("/rules/2026-12?x=1", scenes.usual_rules).status() == 403
+    expect lee.center.client.post("/confirmations?x=1", `{"line_ids":[1]}`).status() == 400
+    expect lee.center.confirm([1]).status() == 403
+    expect wanda.get("/payments/99?x=1").status() == 400
+
+    unfiltered = lee.parent.client.get("/months/2026-11/lines?child_id=&provider_id=")
+    expect scenes.summary(unfiltered, "items", ["id"]) == ["1"]
+  })
+}
+
 test "a run or a payment takes no body, or one that asks for nothing" {
   with_rules(() => {
     lee = add_shared_child("lee")
