@@ -166,6 +166,27 @@ test "hours and an absence come back, and reversed care no longer binds the awar
   })
 }
 
+test "an absence comes back only when all of its date's paid absences are reversed" {
+  with_rules(() => {
+    lee = add_shared_child("lee")
+    award = AwardBody { provider_ids: [lee.center.id, lee.home.id], paid_absences: 1 }
+    _ = award.replace(lee.award_id)
+    lee.attend(lee.center, ["2026-11-02 08:00-12:00 absent"])
+    lee.attend(lee.home, ["2026-11-02 12:00-17:00 absent"])
+    lee.attend(lee.center, ["2026-11-03 08:00-17:00 absent"])
+    _ = lee.pay("2026-11")
+    expect saved_payments() == ["home 35.00 0.00", "center 30.00 0.00"]
+
+    _ = reverse_lines([1])
+    expect lee.pay("2026-11").json_at("payment_ids") == "[]"
+    expect lines_of_november().text_at("items.2.held_because") == "no_absences_left"
+
+    _ = reverse_lines([2])
+    _ = lee.pay("2026-11")
+    expect saved_payments().last() == "center 50.00 0.00" and recoveries().last() == "30.00 20.00"
+  })
+}
+
 test "a line that was cut short is reversed whole, and then counts as withdrawn" {
   with_rules(() => {
     lee = add_shared_child("lee", weekly_hours: 5)

@@ -108,6 +108,33 @@ test "every entry has to have its line's times, and ids won't do after any corre
   })
 }
 
+test "a corrected line needs its times even once it's paid, and takes no answer once reversed" {
+  with_rules(() => {
+    lee = add_shared_child("lee")
+    lee.attend(lee.center, ["2026-11-02 08:00-17:00"])
+    _ = scenes.correct_lines([1], end: "12:00")
+    _ = lee.pay("2026-11")
+    expect saved_payments() == ["center 30.00 0.00"]
+    expect outcome(lee.parent.confirm([1])) == "409 times_changed"
+    for (body, status) in [
+      (`{"line_ids":null,"lines":[{"id":1,"start":"08:00","end":"12:00"}]}`, 204),
+      (`{"line_ids":null,"lines":null}`, 400),
+    ] {
+      expect lee.parent.client.post("/confirmations", body).status() == status
+    }
+
+    _ = scenes.reverse_lines([1])
+    for reply in [
+      lee.parent.confirm([1]),
+      lee.parent.dispute([1]),
+      lee.center.correct([1], end: "11:00"),
+    ] {
+      expect outcome(reply) == "409 withdrawn"
+      expect reply.text_at("error") == "line 1 has been reversed"
+    }
+  })
+}
+
 test "a withdrawn line can't be confirmed, and makes room for its correction" {
   with_server(() => {
     lee = add_shared_child("lee")

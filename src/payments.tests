@@ -81,6 +81,39 @@ test "care under an old award is paid, even if its larger renewal was paid first
   })
 }
 
+test "when a smaller award follows, the order of payment decides how many absences are paid" {
+  with_rules(() => {
+    lee = add_shared_child("lee")
+    first = AwardBody { provider_ids: [lee.center.id], last_day: "2026-06-30", paid_absences: 10 }
+    next = AwardBody { provider_ids: [lee.center.id], first_day: "2026-07-01", paid_absences: 2 }
+    expect first.replace(lee.award_id).status() == 204
+      and next.add_for(lee.child_id).status() == 201
+    for month in ["2026-06", "2026-07"] {
+      for day in 15..=17 { lee.attend(lee.center, ["{month}-{day} 08:00-17:00 absent"]) }
+    }
+
+    (months, paid) = each(
+      (["2026-06", "2026-07"], "center 150.00 0.00"),
+      (["2026-07", "2026-06"], "center 100.00 0.00, center 150.00 0.00"),
+    )
+
+    for month in months { expect lee.pay(month).status() == 200 }
+    expect saved_payments().join(", ") == paid
+  })
+}
+
+test "care is measured by the wall clock, even on the nights when it changes" {
+  scenes.with_server_in("America/Chicago", () => {
+    _ = scenes.admin().put("/rules/2026-01", scenes.usual_rules)
+    lee = add_shared_child("lee")
+    lee.attend(lee.center, ["2026-03-08 00:00-05:00", "2026-11-01 00:00-04:59"])
+    for (month, day) in [("2026-03", "300 50.00"), ("2026-11", "299 30.00")] {
+      payment = scenes.admin().get("/payments/{lee.pay(month).int_at("payment_ids.0")}")
+      expect scenes.summary(payment, "days", ["minutes", "amount"]) == [day]
+    }
+  })
+}
+
 test "when three caseworkers pay a month at once, it's paid once" {
   with_rules(() => {
     lee = add_shared_child("lee", contribution: 10)
