@@ -12,6 +12,7 @@ import server/verbs { Verbs }
 import ./access { Office, StaffMember, Viewer }
 import ./care { LineIds, Month, ProviderKind, Usd }
 import ./ledger
+import ./line_rules
 import ./payments
 import ./reversal { Change }
 
@@ -85,14 +86,13 @@ data PaidLines { ids: List<Int>, provider_id: Int, family_id: Int, month: Month 
 data Found is Row { id: Int, provider_id: Int, family_id: Int, date: Date, is_paid: Bool }
 
 fn find_paid_lines(office: Office, edit tx: Tx, ids: [Int]) -> PaidLines {
-  found = tx.all<Found>("""
-    select line.id, provider_id, family_id, date,
-      exists (select 1 from {office.spans()} where span.line_id = line.id) as is_paid
-    from {office.lines()} join {office.children()} on child.id = line.child_id
-    where line.id = any({ids}) order by line.id
+  var found = line_rules.find<Found>(edit tx, ids, """
+    select line.id, provider_id, family_id, date, is_paid
+    from {line_rules.with_is_paid(office.lines().read_only())} line
+    join {office.children()} on child.id = line.child_id
     """)
 
-  if found.size != Set.of(ids).size { fail error.not_found() }
+  found.sort_by(line => line.id)
   error.check(
     Set.of(found.map(line => (line.provider_id, line.family_id, line.date.year_month()))).size == 1,
     "the lines have to share one provider, family and month",

@@ -26,6 +26,9 @@ pub type Status = unconfirmed | confirmed | disputed | withdrawn | reversed
 pub Status is Json
 pub Status is Row
 
+// A void line is kept only for the record. It can't change, and is in no other line's way.
+pub fn Status.is_void(self) -> Bool { self is :withdrawn | :reversed }
+
 pub const max_lines_at_once = 1000
 
 pub type LineIds = List<Int> where 1 <= it.size <= max_lines_at_once

@@ -9,6 +9,7 @@ import server/verbs { Verbs }
 import ./access { Corrector }
 import ./calendar { ClockTime, Minute }
 import ./care { LineIds, Status }
+import ./line_rules
 
 pub fn add_routes(edit router: http.Router<Text>) { router.change("POST /corrections", correct) }
 
@@ -19,17 +20,15 @@ data Correction is Json { line_ids: LineIds, start: ClockTime? = none, end: Cloc
 fn correct(corrector: Corrector, edit tx: Tx, correction: Correction) {
   ids = correction.line_ids
   (start, end) = (correction.start?.minute, correction.end?.minute)
-  proposed = tx.all<Proposed>("""
+  proposed = line_rules.find<Proposed>(edit tx, ids, """
     select id, date, status,
       coalesce({start}::int, start_minute) as start_minute,
       coalesce({end}::int, end_minute) as end_minute,
-      start_minute as old_start, end_minute as old_end,
-      exists (select 1 from {access.paid_minutes()} paid where line_id = line.id) as is_paid
-    from {corrector.lines()} where id = any({ids}) order by id
+      start_minute as old_start, end_minute as old_end, is_paid
+    from {line_rules.with_is_paid(corrector.lines().read_only())} line
     """)
 
-  if proposed.size != Set.of(ids).size { fail error.not_found() }
-  check_can_be_corrected(proposed)
+  check_can_be_corrected(proposed.sorted_by(line => line.id))
 
   // The parent is asked again about any minute that's added, even one that they once confirmed.
   grown = proposed.filter(line => line.adds_unconfirmed_minutes()).map(line => line.id)
@@ -70,10 +69,7 @@ fn Proposed.adds_unconfirmed_minutes(self) -> Bool {
 
 // Each reason is tried on every line before the next is.
 fn check_can_be_corrected(lines: [Proposed]) {
-  if lines.first_where(line => line.status is :withdrawn | :reversed) is some(line) {
-    fail error.conflict("line {line.id} has been {line.status}", code: "withdrawn")
-  }
-
+  for line in lines { line_rules.check_not_void(line.id, line.status) }
   if lines.first_where(line => line.is_paid) is some(line) {
     fail error.conflict("line {line.id} has paid minutes", code: "already_paid")
   }
@@ -95,9 +91,9 @@ fn check_no_duplicates(corrector: Corrector, edit tx: Tx, ids: [Int]) {
   lines = corrector.lines().read_only()
   duplicate = tx.one<Int>("""
     select one.id from {lines} one
-    join {lines} other on other.child_id = one.child_id and other.date = one.date
+    join {line_rules.without_void(lines)} other
+      on other.child_id = one.child_id and other.date = one.date
     where one.id = any({ids}) and other.id <> one.id and other.provider_id = one.provider_id
-      and other.status not in ('withdrawn', 'reversed')
       and other.start_minute < one.end_minute and one.start_minute < other.end_minute
     order by one.id limit 1
     """)

@@ -10,6 +10,7 @@ import ./calendar
 import ./care { Month, Usd }
 import ./debt { Balance }
 import ./families
+import ./line_rules
 import ./office_rules
 import ./reversal { Earner }
 import ./rules { DayKind, Rules }
@@ -81,9 +82,8 @@ fn load_child(office: Office, edit tx: Tx, id: Int, month: Month) -> Child {
 
   // When the hours or the absences run out, it's the later care that goes unpaid.
   lines = tx.all<Line>("""
-    select * from {office.lines()}
+    select * from {line_rules.without_void(office.lines().read_only())}
     where child_id = {id} and date between {first} and {last}
-      and status not in ('withdrawn', 'reversed')
     order by date, start_minute, id
     """)
 

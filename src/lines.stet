@@ -12,6 +12,7 @@ import ./access { Parent, Viewer }
 import ./allotment { Hold }
 import ./calendar { ClockTime, Minute }
 import ./care { LineIds, LineKind, Month, Status }
+import ./line_rules
 
 pub fn add_routes(edit router: http.Router<Text>) {
   router.read("GET /months/:month/lines", list_lines)
@@ -77,16 +78,12 @@ data Standing is Row {
 
 // Every correction saves the submitted times, even one that changes nothing.
 fn find_to_review(parent: Parent, edit tx: Tx, ids: [Int]) -> List<Standing> {
-  found = tx.all<Standing>("""
+  found = line_rules.find<Standing>(edit tx, ids, """
     select id, status, start_minute, end_minute, submitted_start_minute is not null as was_corrected
-    from {parent.lines()} where id = any({ids})
+    from {parent.lines()}
     """)
 
-  if found.size != Set.of(ids).size { fail error.not_found() }
-  if found.first_where(line => line.status is :withdrawn | :reversed) is some(line) {
-    fail error.conflict("line {line.id} has been {line.status}", code: "withdrawn")
-  }
-
+  for line in found { line_rules.check_not_void(line.id, line.status) }
   found
 }
 
@@ -102,7 +99,7 @@ fn set_status(parent: Parent, edit tx: Tx, lines: [Standing], status: Status) {
 fn withdraw(viewer: Viewer, edit tx: Tx, id: Int) {
   lines = viewer.lines_to_withdraw()
   status = error.found(tx.one<Status>("select status from {lines} where id = {id}"))
-  if status is :withdrawn | :reversed { return }
+  if status.is_void() { return }
   tx.must_change("""
     update {lines} set status = 'withdrawn', status_by = {viewer.id}, status_at = now()
     where id = {id}

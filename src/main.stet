@@ -4,8 +4,9 @@
 // allotment.stet, settlement.stet, contribution.stet and rules.stet work out what's paid, and use
 // no database. ledger.stet loads their input and saves their answer, and adjustments.stet does the
 // same for reversal.stet. debt.stet says what a payment recovers. access.stet says who may reach
-// which rows, requests.stet refuses what a route would ignore, database.stet has the tables, and
-// the modules in add_routes have the routes.
+// which rows, line_rules.stet has the rules about lines that routes share, requests.stet refuses
+// what a route would ignore, database.stet has the tables, and the modules in add_routes have the
+// routes.
 
 import cores
 import keys

@@ -10,6 +10,7 @@ import server/verbs { Verbs }
 import ./access { Provider }
 import ./calendar { ClockTime }
 import ./care { Day, LineKind }
+import ./line_rules
 
 pub fn add_routes(edit router: http.Router<Text>) {
   router.change("POST /children/:id/sheets", submit)
@@ -62,8 +63,8 @@ data Times is Row { start_minute: Int, end_minute: Int }
 // another provider's is accepted, since either of them may be right.
 fn check_room(provider: Provider, edit tx: Tx, child_id: Int, line: NewLine, index: Int) {
   same_day = tx.all<Times>("""
-    select start_minute, end_minute from {provider.lines()}
-    where child_id = {child_id} and date = {line.date} and status not in ('withdrawn', 'reversed')
+    select start_minute, end_minute from {line_rules.without_void(provider.lines().read_only())}
+    where child_id = {child_id} and date = {line.date}
     """)
 
   if same_day.any(
