@@ -9,7 +9,7 @@ import server/verbs { Verbs }
 import ./access { Corrector }
 import ./calendar { ClockTime, Minute }
 import ./care { LineIds, Status }
-import ./line_rules
+import ./line_rules { Times }
 
 pub fn add_routes(edit router: http.Router<Text>) { router.change("POST /corrections", correct) }
 
@@ -20,7 +20,7 @@ data Correction is Json { line_ids: LineIds, start: ClockTime? = none, end: Cloc
 fn correct(corrector: Corrector, edit tx: Tx, correction: Correction) {
   ids = correction.line_ids
   (start, end) = (correction.start?.minute, correction.end?.minute)
-  proposed = line_rules.find<Proposed>(edit tx, ids, """
+  var proposed = line_rules.find<Proposed>(edit tx, ids, """
     select id, date, status,
       coalesce({start}::int, start_minute) as start_minute,
       coalesce({end}::int, end_minute) as end_minute,
@@ -28,7 +28,8 @@ fn correct(corrector: Corrector, edit tx: Tx, correction: Correction) {
     from {line_rules.with_is_paid(corrector.lines().read_only())} line
     """)
 
-  check_can_be_corrected(proposed.sorted_by(line => line.id))
+  proposed.sort_by(line => line.id)
+  check_can_be_corrected(proposed)
 
   // The parent is asked again about any minute that's added, even one that they once confirmed.
   grown = proposed.filter(line => line.adds_unconfirmed_minutes()).map(line => line.id)
@@ -48,7 +49,7 @@ fn correct(corrector: Corrector, edit tx: Tx, correction: Correction) {
     """)
 
   // This needs all of the new times in place. Failing undoes them.
-  check_no_duplicates(corrector, edit tx, ids)
+  check_no_duplicates(corrector, edit tx, proposed)
 }
 
 // A line with the times that it would have.
@@ -56,15 +57,14 @@ data Proposed is Row {
   id: Int,
   date: Date,
   status: Status,
-  start_minute: Minute,
-  end_minute: Minute,
+  new: Times,
   old_start: Minute,
   old_end: Minute,
   is_paid: Bool,
 }
 
 fn Proposed.adds_unconfirmed_minutes(self) -> Bool {
-  @status == :confirmed and (@start_minute < @old_start or @end_minute > @old_end)
+  @status == :confirmed and (@new.start_minute < @old_start or @new.end_minute > @old_end)
 }
 
 // Each reason is tried on every line before the next is.
@@ -74,31 +74,38 @@ fn check_can_be_corrected(lines: [Proposed]) {
     fail error.conflict("line {line.id} has paid minutes", code: "already_paid")
   }
 
-  if lines.first_where(line => line.end_minute <= line.start_minute) is some(line) {
+  if lines.first_where(line => line.new.end_minute <= line.new.start_minute) is some(line) {
     fail error.bad_request("line {line.id} must end after it starts")
   }
 
   now = calendar.now()
   for line in lines {
-    if not calendar.has_passed(line.date, line.end_minute, now) {
+    if not calendar.has_passed(line.date, line.new.end_minute, now) {
       fail error.conflict("line {line.id} wouldn't have ended yet", code: "not_ended")
     }
   }
 }
 
-// As in a sheet, a disputed line counts, and another provider's or another child's doesn't.
-fn check_no_duplicates(corrector: Corrector, edit tx: Tx, ids: [Int]) {
+data Neighbor is Row { of_id: Int, times: Times }
+
+fn check_no_duplicates(corrector: Corrector, edit tx: Tx, corrected: [Proposed]) {
   lines = corrector.lines().read_only()
-  duplicate = tx.one<Int>("""
-    select one.id from {lines} one
+  found = tx.all<Neighbor>("""
+    select one.id as of_id, other.start_minute, other.end_minute from {lines} one
     join {line_rules.without_void(lines)} other
       on other.child_id = one.child_id and other.date = one.date
-    where one.id = any({ids}) and other.id <> one.id and other.provider_id = one.provider_id
-      and other.start_minute < one.end_minute and one.start_minute < other.end_minute
-    order by one.id limit 1
+    where one.id = any({corrected.map(line => line.id)})
+      and other.id <> one.id and other.provider_id = one.provider_id
     """)
 
-  if duplicate is some(id) {
-    fail error.conflict("line {id} would overlap another of its provider's", code: "duplicate_line")
+  neighbors = found.group_by(neighbor => neighbor.of_id)
+  for line in corrected {
+    others = neighbors.get(line.id) else continue
+    if line_rules.is_duplicate(line.new, others.map(other => other.times)) {
+      fail error.conflict(
+        "line {line.id} would overlap another of its provider's",
+        code: "duplicate_line",
+      )
+    }
   }
 }

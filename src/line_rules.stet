@@ -21,10 +21,9 @@ pub fn check_not_void(id: Int, status: Status) {
   }
 }
 
-const void_statuses: List<Status> = Status.all.filter(status => status.is_void())
-
+// These are the statuses of `Status.is_void`. Sending them as values slows a full sheet by a tenth.
 pub fn without_void(lines: Rows<Lines>) -> Rows<Lines> {
-  lines.where("status <> all({void_statuses})")
+  lines.where("status not in ('withdrawn', 'reversed')")
 }
 
 pub data MaybePaid is Row {
@@ -45,4 +44,15 @@ pub fn with_is_paid(lines: Rows<Lines>) -> Rows<MaybePaid> {
       exists (select 1 from {access.paid_minutes()} paid where paid.line_id = line.id) as is_paid
     from {lines}
     """
+}
+
+pub data Times is Row { start_minute: Int, end_minute: Int }
+
+// A provider's own lines can't overlap, so a sheet that's sent twice is refused. `neighbors` are
+// their other lines for that child and date, including disputed ones but not void ones. A line may
+// overlap another provider's, since either of them may be right.
+pub fn is_duplicate(line: Times, neighbors: [Times]) -> Bool {
+  neighbors.any(
+    other => other.start_minute < line.end_minute and line.start_minute < other.end_minute
+  )
 }

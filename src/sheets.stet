@@ -10,7 +10,7 @@ import server/verbs { Verbs }
 import ./access { Provider }
 import ./calendar { ClockTime }
 import ./care { Day, LineKind }
-import ./line_rules
+import ./line_rules { Times }
 
 pub fn add_routes(edit router: http.Router<Text>) {
   router.change("POST /children/:id/sheets", submit)
@@ -57,19 +57,15 @@ fn submit(provider: Provider, edit tx: Tx, id: Int, sheet: Sheet) -> Created<Sub
 }
 
 data Period is Row { first_day: Date, last_day: Date }
-data Times is Row { start_minute: Int, end_minute: Int }
 
-// A provider's own lines can't overlap, so a sheet that's sent twice is refused. One that overlaps
-// another provider's is accepted, since either of them may be right.
 fn check_room(provider: Provider, edit tx: Tx, child_id: Int, line: NewLine, index: Int) {
   same_day = tx.all<Times>("""
     select start_minute, end_minute from {line_rules.without_void(provider.lines().read_only())}
     where child_id = {child_id} and date = {line.date}
     """)
 
-  if same_day.any(
-    own => own.start_minute < line.end.minute and line.start.minute < own.end_minute
-  ) {
+  times = Times { start_minute: line.start.minute, end_minute: line.end.minute }
+  if line_rules.is_duplicate(times, same_day) {
     fail error.conflict("lines[{index}] overlaps another of your lines", code: "duplicate_line")
   }
 
