@@ -26,7 +26,7 @@ pub fn without_void(lines: Rows<Lines>) -> Rows<Lines> {
   lines.where("status not in ('withdrawn', 'reversed')")
 }
 
-pub data MaybePaid is Row {
+pub data Stored is Row {
   id: Int,
   child_id: Int,
   provider_id: Int,
@@ -38,7 +38,7 @@ pub data MaybePaid is Row {
 }
 
 // A line is paid if any of its minutes are, until it's reversed.
-pub fn with_is_paid(lines: Rows<Lines>) -> Rows<MaybePaid> {
+pub fn with_is_paid(lines: Rows<Lines>) -> Rows<Stored> {
   """
     select id, child_id, provider_id, date, start_minute, end_minute, status,
       exists (select 1 from {access.paid_minutes()} paid where paid.line_id = line.id) as is_paid
