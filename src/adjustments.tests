@@ -272,13 +272,8 @@ test "a reversal that races a payment for the same date comes wholly before or a
     _ = lee.pay("2026-11")
     lee.attend(lee.center, ["2026-11-02 13:00-15:00"])
 
-    head_start = 30ms * each(-5..=5)
-    statuses = tasks.map_index(2, i => {
-      scenarios.wait(max(if i == 0 { head_start } else { -head_start }, 0ms))
-      if i == 0 { reverse_lines([1]).status() } else { lee.pay("2026-11").status() }
-    })
-
-    expect statuses == [201, 200]
+    outcomes = scenes.race(30ms, i => if i == 0 { reverse_lines([1]) } else { lee.pay("2026-11") })
+    expect outcomes == ["201", "200"]
     expect (saved_payments()[1], lee.center.balance()) is (
       "center 20.00 0.00",
       "20.00 0.00 0.00 20.00",

@@ -112,17 +112,15 @@ test "a check that races a payment comes wholly before it, or is refused" {
   with_rules(() => {
     lee = overpay_37()
     kim = add_neighbor("kim", lee)
-    head_start = 20ms * each(0..=10)
-    statuses = tasks.map_index(2, i => {
-      if i == 0 { return kim.pay("2026-12").status() }
-      scenarios.wait(head_start)
-      repay(lee.center.id, "20").status()
+    outcomes = scenes.race_with_lead(20ms * each(0..=10), i => {
+      if i == 0 { kim.pay("2026-12") } else { repay(lee.center.id, "20") }
     })
 
-    if statuses == [200, 201] {
+    if outcomes == ["200", "201"] {
       expect lee.center.balance() == "37.00 17.00 20.00 0.00"
     } else {
-      expect statuses == [200, 409] and lee.center.balance() == "37.00 30.00 0.00 7.00"
+      expect outcomes == ["200", "409 more_than_owed"]
+      expect lee.center.balance() == "37.00 30.00 0.00 7.00"
     }
   })
 }

@@ -197,26 +197,23 @@ test "a change that races a payment comes wholly before it, or is refused" {
   with_rules(() => {
     lee = add_shared_child("lee", contribution: 10)
     lee.attend(lee.center, ["2027-02-01 08:00-14:00"])
-    (change, if_made) = each(
-      (Change.dispute, ""),
-      (Change.withdraw, ""),
-      (Change.lower_award, "center 30.00 10.00"),
-      (Change.raise_rate, "center 60.00 10.00"),
-      (Change.raise_contribution, "center 50.00 15.00"),
+    (change, if_made, if_refused) = each(
+      (Change.dispute, "", "409"),
+      (Change.withdraw, "", "409"),
+      (Change.lower_award, "center 30.00 10.00", "409"),
+      (Change.raise_rate, "center 60.00 10.00", "409 already_paid"),
+      (Change.raise_contribution, "center 50.00 15.00", "409 already_paid"),
     )
 
     // A payment takes under 150 ms here, so the change begins at each stage of it, and after it.
-    head_start = 20ms * each(0..=10)
-    statuses = tasks.map_index(2, i => {
-      if i == 0 { return lee.pay("2027-02").status() }
-      scenarios.wait(head_start)
-      change.send(lee).status()
+    outcomes = scenes.race_with_lead(20ms * each(0..=10), i => {
+      if i == 0 { lee.pay("2027-02") } else { change.send(lee) }
     })
 
-    if statuses == [200, 204] {
+    if outcomes == ["200", "204"] {
       expect saved_payments().join(", ") == if_made
     } else {
-      expect statuses == [200, 409] and saved_payments() == ["center 50.00 10.00"]
+      expect outcomes == ["200", if_refused] and saved_payments() == ["center 50.00 10.00"]
     }
   })
 }

@@ -193,9 +193,13 @@ pub fn outcome(reply: Reply) -> Text {
 
 // Sends two requests at about the same time, in runs that give each up to five steps' head start.
 pub fn race(step: Duration, send: fn(Int) -> Reply) -> List<Text> {
-  head_start = step * each(-5..=5)
+  race_with_lead(step * each(-5..=5), send)
+}
+
+// Request 0 is sent `lead` before request 1, or after it if that's negative.
+pub fn race_with_lead(lead: Duration, send: fn(Int) -> Reply) -> List<Text> {
   tasks.map_index(2, i => {
-    scenarios.wait(max(if i == 0 { head_start } else { -head_start }, 0ms))
+    scenarios.wait(max(if i == 0 { -lead } else { lead }, 0ms))
     outcome(send(i))
   })
 }
