@@ -2,8 +2,8 @@ import keys { KeyChecks }
 import tasks
 import server/scenarios { Reply }
 import ./scenes {
-  AwardBody, SharedChild, add_person, add_shared_child, admin, reversal_body, reverse_lines,
-  saved_payments, summary, usual_rules, with_rules,
+  AwardBody, SharedChild, add_person, add_shared_child, admin, lines_of_november, reversal_body,
+  reverse_lines, saved_payments, summary, usual_rules, with_rules,
 }
 
 with scenarios, Keys, KeyChecks = scenes.test_keys()
@@ -17,8 +17,6 @@ fn changes(reply: Reply) -> List<Text> {
 fn recoveries() -> List<Text> {
   summary(admin().get("/months/2026-11/payments"), "items", ["recovered", "payable"])
 }
-
-fn lines_of_november() -> Reply { admin().get("/months/2026-11/lines") }
 
 test "reversing the wrong provider's line lets the right one be paid" {
   with_rules(() => {
@@ -162,7 +160,7 @@ test "hours and an absence come back, and reversed care no longer binds the awar
     expect changes(reverse_lines([2, 3])) == ["4 -70.00 0.00 -70.00"]
     expect admin().delete("/awards/{lee.award_id}").status() == 204
     expect admin().put("/rules/2026-11", usual_rules).text_at("code") == "already_paid"
-    expect admin().put("/families/1/contributions/2026-11", `{"amount":1}`).status() == 204
+    expect scenes.set_contribution(lee.family_id, "2026-11", 1).status() == 204
   })
 }
 

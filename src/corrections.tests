@@ -1,13 +1,11 @@
 import keys { KeyChecks }
 import server/scenarios { Reply }
 import ./scenes {
-  AwardBody, SeenLine, SharedChild, add_person, add_shared_child, admin, correct_lines, outcome,
-  race, reverse_lines, saved_payments, summary, with_rules,
+  AwardBody, SeenLine, SharedChild, add_person, add_shared_child, admin, first_admin,
+  lines_of_november, outcome, race, reverse_lines, saved_payments, summary, with_rules,
 }
 
 with scenarios, Keys, KeyChecks = scenes.test_keys()
-
-fn lines_of_november() -> Reply { admin().get("/months/2026-11/lines") }
 
 fn times() -> List<Text> {
   summary(lines_of_november(), "items", ["status", "start", "end"])
@@ -21,8 +19,7 @@ test "one request puts right a month of overlapping handovers" {
   with_rules(() => {
     lee = add_shared_child("lee", contribution: 13, weekly_hours: 50)
     for (provider, hours) in [(lee.center, "08:00-12:05"), (lee.home, "12:00-17:30")] {
-      lines = scenes.november_weekdays(hours)
-      lee.attend(provider, lines.map(line => line[..]))
+      lee.attend(provider, scenes.november_weekdays(hours))
     }
 
     flagged = "/months/2026-11/flagged-lines"
@@ -162,10 +159,10 @@ test "a disputed line is in the way, but not one that's gone, or another provide
     lee.attend(lee.home, ["2026-11-02 12:00-17:00"])
     kim.attend(lee.center, ["2026-11-02 12:00-17:00"])
     _ = lee.parent.dispute([2])
-    expect outcome(correct_lines([3], start: "07:59")) == "409 duplicate_line"
+    expect outcome(first_admin().correct([3], start: "07:59")) == "409 duplicate_line"
     expect times()[2] == "confirmed 08:00 12:00"
     _ = admin().delete("/lines/2")
-    expect correct_lines([3, 4, 5], start: "00:00", end: "24:00").status() == 204
+    expect first_admin().correct([3, 4, 5], start: "00:00", end: "24:00").status() == 204
   })
 }
 
@@ -198,9 +195,9 @@ test "the first reason in the list refuses a request, whichever line it's true o
     expect outcome(lee.center.correct([5], start: "12:00", end: "11:00")) == "409 already_paid"
     expect lee.home.correct([6], end: "12:00").status() == 404
     expect lee.parent.correct([99]).status() == 403 and lee.center.correct([99]).status() == 400
-    expect correct_lines([2], end: "24:01").status() == 400
+    expect first_admin().correct([2], end: "24:01").status() == 400
     for (size, status) in [(0, 400), (1001, 400), (1000, 204)] {
-      expect correct_lines(List.filled(size, 2), end: "12:00").status() == status
+      expect first_admin().correct(List.filled(size, 2), end: "12:00").status() == status
     }
   })
 }
@@ -308,7 +305,7 @@ test "two corrections of one line at once both count, and keep the submitted tim
       if i == 0 {
         lee.center.correct([1], start: "09:00")
       } else {
-        correct_lines([1], end: "12:00")
+        first_admin().correct([1], end: "12:00")
       }
     }) == ["204", "204"]
 
@@ -323,7 +320,7 @@ test "a correction and another, or a sheet, can't both take the same gap" {
     _ = lee.center.submit(lee.child_id, ["2026-11-02 08:00-10:00", "2026-11-02 11:00-12:00"])
     is_sheet = each(true, false)
     outcomes = race(3ms, i => {
-      if i == 0 { return correct_lines([1], end: "11:00") }
+      if i == 0 { return first_admin().correct([1], end: "11:00") }
       if is_sheet {
         return lee.center.submit(lee.child_id, ["2026-11-02 10:00-11:00"])
       }
@@ -342,9 +339,9 @@ test "whatever fails during a correction, it changes all of its lines or none" {
     lee = add_shared_child("lee")
     lee.attend(lee.center, ["2026-11-02 08:00-09:00", "2026-11-03 08:00-17:00"])
     before = times()
-    first = simulate(() => correct_lines([1, 2], end: "13:00"))
+    first = simulate(() => first_admin().correct([1, 2], end: "13:00"))
     if first.end is not :status(204) and times() == before {
-      expect correct_lines([1, 2], end: "13:00").status() == 204
+      expect first_admin().correct([1, 2], end: "13:00").status() == 204
     }
 
     expect summary(lines_of_november(), "items", all_times)

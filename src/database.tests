@@ -390,13 +390,13 @@ test "a line that was confirmed before there were corrections was confirmed as i
   test_db.run(main.main, Migrations.steps[..28], inserts: inserts, () => {
     path = "/months/2026-11/lines"
     expect not admin().get(path).body.contains("submitted_")
-    expect scenes.correct_lines([1], end: "11:00").text_at("code") == "already_paid"
+    expect scenes.first_admin().correct([1], end: "11:00").text_at("code") == "already_paid"
     for (end, status) in [
       ("15:00", "confirmed"),
       ("14:00", "confirmed"),
       ("14:01", "unconfirmed"),
     ] {
-      expect scenes.correct_lines([2], end: end).status() == 204
+      expect scenes.first_admin().correct([2], end: end).status() == 204
       expect admin().get(path).text_at("items.1.status") == status
     }
 

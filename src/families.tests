@@ -1,6 +1,8 @@
 import keys { KeyChecks }
 import server/scenarios
-import ./scenes { add_household, add_person, admin, outcome, reverse_lines, with_server }
+import ./scenes {
+  add_household, add_person, admin, outcome, reverse_lines, set_contribution, with_server,
+}
 
 with scenarios, Keys, KeyChecks = scenes.test_keys()
 
@@ -37,42 +39,36 @@ test "only a parent's account can be made a parent, and only by staff" {
 test "a contribution changes from a month on, but never for one that has paid care" {
   scenes.with_rules(() => {
     lee = scenes.add_shared_child("lee", contribution: 10)
-    path = "/families/{lee.family_id}/contributions"
     lee.attend(lee.center, [
       "2026-12-01 08:00-12:00",
       "2027-01-04 08:00-12:00",
       "2027-02-01 08:00-12:00",
     ])
-    expect admin().put("{path}/2027-01", `{"amount":12.50}`).status() == 204
+    expect set_contribution(lee.family_id, "2027-01", 12.50).status() == 204
     for month in ["2026-12", "2027-01", "2027-02"] { _ = lee.pay(month) }
     expect scenes.saved_payments()
       == ["center 30.00 10.00", "center 30.00 12.50", "center 30.00 12.50"]
-    expect admin().put("{path}/2027-02", `{"amount":5}`).text_at("code") == "already_paid"
-    expect admin().put("{path}/2027-03", `{"amount":5}`).status() == 204
+    expect set_contribution(lee.family_id, "2027-02", 5).text_at("code") == "already_paid"
+    expect set_contribution(lee.family_id, "2027-03", 5).status() == 204
 
     // This would reach December. Another family's change doesn't end it sooner.
     kims = add_household("kim")
-    expect admin().put("/families/{kims.id}/contributions/2026-12", `{"amount":5}`).status() == 204
-    expect admin().put("{path}/2026-11", `{"amount":5}`).text_at("code") == "already_paid"
+    expect set_contribution(kims.id, "2026-12", 5).status() == 204
+    expect set_contribution(lee.family_id, "2026-11", 5).text_at("code") == "already_paid"
   })
-}
-
-fn set_november(amount: Int) -> scenarios.Reply {
-  admin().put("/families/1/contributions/2026-11", "\{\"amount\":{amount}}")
 }
 
 test "a mistyped contribution is put right once all of the month's care is reversed" {
   scenes.with_rules(() => {
     lee = scenes.add_shared_child("lee", contribution: 130, weekly_hours: 50)
-    sheet = scenes.november_weekdays("08:00-17:00")
-    week = sheet[..5].map(line => line[..])
+    week = scenes.november_weekdays("08:00-17:00").first_items(5)
     lee.attend(lee.center, week)
     _ = lee.pay("2026-11")
     _ = reverse_lines([1, 2, 3, 4])
-    expect outcome(set_november(13)) == "409 already_paid"
+    expect outcome(set_contribution(lee.family_id, "2026-11", 13)) == "409 already_paid"
     _ = reverse_lines([5])
     adjustments = admin().get("/months/2026-11/adjustments").body
-    expect set_november(13).status() == 204
+    expect set_contribution(lee.family_id, "2026-11", 13).status() == 204
     expect lee.center.balance() == "120.00 0.00 0.00 120.00"
     expect outcome(admin().put("/rules/2026-11", scenes.usual_rules)) == "409 already_paid"
 
@@ -82,7 +78,7 @@ test "a mistyped contribution is put right once all of the month's care is rever
     expect scenes.summary(admin().get("/months/2026-11/payments"), "items", fields)
       == ["250.00 130.00 0.00 120.00", "250.00 13.00 120.00 117.00"]
     expect admin().get("/months/2026-11/adjustments").body == adjustments
-    expect outcome(set_november(13)) == "409 already_paid"
+    expect outcome(set_contribution(lee.family_id, "2026-11", 13)) == "409 already_paid"
   })
 }
 
@@ -96,7 +92,7 @@ test "paid care holds the contribution even if it earned nothing, or is a siblin
     sibling.attend(lee.center, ["2026-11-30 08:00-09:00"])
     _ = lee.pay("2026-11")
     expect scenes.summary(reverse_lines([1]), "adjustments", ["gross"]) == ["-50.00"]
-    expect outcome(set_november(13)) == "409 already_paid"
+    expect outcome(set_contribution(lee.family_id, "2026-11", 13)) == "409 already_paid"
   })
 }
 
@@ -108,7 +104,12 @@ test "a contribution that's put right during a payment is borne in full, or is r
     _ = lee.pay("2026-11")
     _ = reverse_lines([1])
     lee.attend(lee.center, ["2026-11-02 08:00-17:00"])
-    outcomes = scenes.race(30ms, i => if i == 0 { set_november(13) } else { lee.pay("2026-11") })
+    outcomes = scenes.race(30ms, i => if i == 0 {
+      set_contribution(lee.family_id, "2026-11", 13)
+    } else {
+      lee.pay("2026-11")
+    })
+
     expect outcomes == ["204", "200"] or outcomes == ["409 already_paid", "200"]
 
     in_force = if outcomes[0] == "204" { "13.00" } else { "40.00" }

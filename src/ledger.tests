@@ -98,7 +98,7 @@ fn set_up(edit rng: Rng) -> Model {
     == 204
   lees = scenes.add_household("lee", contribution: 45)
   _ = scenes.enroll_child(lees.id, "sibling")
-  expect admin().put("/families/1/contributions/2027-01", `{"amount":25}`).status() == 204
+  expect scenes.set_contribution(lees.id, "2027-01", 25).status() == 204
 
   kim = scenes.add_shared_child("kim", contribution: 7)
   kim.attend(kim.center, ["2026-12-28 10:00-18:00 absent"])
@@ -187,13 +187,8 @@ fn Model.correct(edit self, by: Int?, picked: [Int], from: Int?, to: Int?) {
 
   ids = picked.map(at => line_id(at))
   (start, end) = (from.map(hour => clock(hour)), to.map(hour => clock(hour)))
-  reply = if by is some(provider) {
-    @providers[provider].correct(ids, start, end)
-  } else {
-    scenes.correct_lines(ids, start, end)
-  }
-
-  expect scenes.outcome(reply) == expected
+  corrector = if by is some(provider) { @providers[provider] } else { scenes.first_admin() }
+  expect scenes.outcome(corrector.correct(ids, start, end)) == expected
   if expected != "204" { return }
   for at, edit entry in after {
     if entry.status == :confirmed
@@ -276,8 +271,7 @@ fn Model.change_contribution(edit self, month: Text, amount: Int) {
   after.contributions[month] = amount
   is_refused =
     @entries.any(entry => entry.paid_hours > 0 and after.contribution_from(entry.month()) == month)
-  body = json.object().put("amount", amount).finish()
-  reply = admin().put("/families/1/contributions/{month}", body)
+  reply = scenes.set_contribution(1, month, Usd.units(amount * 100))
   expect scenes.outcome(reply) == if is_refused { "409 already_paid" } else { "204" }
   if not is_refused { self = after }
 }

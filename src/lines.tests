@@ -2,14 +2,14 @@ import keys { KeyChecks }
 import random { Rng }
 import server/scenarios
 import ./scenes {
-  Person, SeenLine, add_shared_child, admin, outcome, saved_payments, with_rules, with_server,
+  Person, SeenLine, add_shared_child, admin, lines_of_november, outcome, saved_payments, summary,
+  with_rules, with_server,
 }
 
 with scenarios, Keys, KeyChecks = scenes.test_keys()
 
 fn statuses(person: Person) -> List<Text> {
-  page = person.client.get("/months/2027-02/lines")
-  List.filled_by(page.int_at("items.size"), i => page.text_at("items.{i}.status"))
+  summary(person.client.get("/months/2027-02/lines"), "items", ["status"])
 }
 
 test "a parent confirms and disputes only their own child's lines" {
@@ -33,8 +33,7 @@ test "a parent confirms and disputes only their own child's lines" {
 test "lines that were stretched after the parent read them aren't confirmed" {
   with_rules(() => {
     lee = add_shared_child("lee", weekly_hours: 50)
-    sheet = scenes.november_weekdays("08:00-09:00")
-    _ = lee.center.submit(lee.child_id, sheet.map(line => line[..]))
+    _ = lee.center.submit(lee.child_id, scenes.november_weekdays("08:00-09:00"))
     ids = List.filled_by(21, i => i + 1)
     seen = ids.map(id => SeenLine { id, start: "08:00", end: "09:00" })
     expect lee.center.correct(ids, end: "17:00").status() == 204
@@ -70,7 +69,7 @@ test "a confirmation is refused whole, for the first reason that's true of any l
       expect lee.parent.client.post("/confirmations", body).status() == 400
     }
 
-    expect scenes.summary(admin().get("/months/2026-11/lines"), "items", ["status"])
+    expect summary(lines_of_november(), "items", ["status"])
       == ["unconfirmed", "unconfirmed", "withdrawn"]
 
     expect lee.parent.confirm([1]).status() == 204 and lee.parent.dispute([2]).status() == 204
@@ -112,7 +111,7 @@ test "a corrected line needs its times even once it's paid, and takes no answer 
   with_rules(() => {
     lee = add_shared_child("lee")
     lee.attend(lee.center, ["2026-11-02 08:00-17:00"])
-    _ = scenes.correct_lines([1], end: "12:00")
+    _ = scenes.first_admin().correct([1], end: "12:00")
     _ = lee.pay("2026-11")
     expect saved_payments() == ["center 30.00 0.00"]
     expect outcome(lee.parent.confirm([1])) == "409 times_changed"
@@ -207,7 +206,7 @@ fn Watched.take_step(edit self, lee: scenes.SharedChild, edit rng: Rng) {
     0 | 1 => @last_read = @now
     2 | 3 | 4 => {
       @now = Hours { from: 8 + rng.below(2), to: 11 + rng.below(2) }
-      by = if rng.below(2) == 0 { lee.center } else { Person { id: 1, client: admin() } }
+      by = if rng.below(2) == 0 { lee.center } else { scenes.first_admin() }
       expect by.correct([@id], @now.start(), @now.end()).status() == 204
       @agreed.retain(hour => @now.list().has(hour))
     }
@@ -223,11 +222,6 @@ fn Watched.take_step(edit self, lee: scenes.SharedChild, edit rng: Rng) {
   }
 }
 
-fn paid_minutes_of_november() -> List<Int> {
-  page = admin().get("/months/2026-11/lines")
-  List.filled_by(page.int_at("items.size"), i => page.int_at("items.{i}.paid_minutes"))
-}
-
 test "a paid minute was on its line when the parent confirmed it, and has been ever since" (
   seed: u16,
 ) {
@@ -235,8 +229,7 @@ test "a paid minute was on its line when the parent confirmed it, and has been e
   with_rules(() => {
     var rng = random.new(seed)
     lee = add_shared_child("lee")
-    sheet = scenes.november_weekdays("09:00-12:00")
-    _ = lee.center.submit(lee.child_id, sheet.map(line => line[..]))
+    _ = lee.center.submit(lee.child_id, scenes.november_weekdays("09:00-12:00"))
     submitted = Hours { from: 9, to: 12 }
     var lines = List.filled_by(21, i => Watched { id: i + 1, now: submitted, last_read: submitted })
     for edit line in lines {
@@ -244,13 +237,14 @@ test "a paid minute was on its line when the parent confirmed it, and has been e
     }
 
     _ = lee.pay("2026-11")
-    for at, minutes in paid_minutes_of_november() {
-      expect minutes == 0 or lines[at].now.list().all(hour => lines[at].agreed.has(hour))
+    for at, minutes in summary(lines_of_november(), "items", ["paid_minutes"]) {
+      expect minutes == "0" or lines[at].now.list().all(hour => lines[at].agreed.has(hour))
     }
 
     // Whatever came before, a parent who looks again can have it all paid.
     expect lee.parent.confirm_times(lines.map(line => line.now.seen_on(line.id))).status() == 204
     _ = lee.pay("2026-11")
-    expect paid_minutes_of_november() == lines.map(line => line.now.list().size * 60)
+    expect summary(lines_of_november(), "items", ["paid_minutes"])
+      == lines.map(line => "{line.now.list().size * 60}")
   })
 }

@@ -90,9 +90,8 @@ fn do_office_work(name: Str, family: SharedChild) {
   _ = admin().put("/rules/2027-06", scenes.usual_rules)
   _ = admin().delete("/accounts/{add_person("{name}'s admin", :admin).id}/token")
 
-  path = "/families/{family.family_id}"
-  _ = admin().put("{path}/contributions/2027-03", `{"amount":40}`)
-  _ = admin().get("{path}/months/2027-02")
+  _ = scenes.set_contribution(family.family_id, "2027-03", 40)
+  _ = admin().get("/families/{family.family_id}/months/2027-02")
 
   award = AwardBody { provider_ids: [family.center.id, family.home.id], weekly_hours: 8 }
   _ = award.replace(family.award_id)

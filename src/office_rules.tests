@@ -1,6 +1,7 @@
 import keys { KeyChecks }
 import server/scenarios
-import ./scenes { add_person, admin, usual_rules, with_server }
+import ./care { Usd }
+import ./scenes { add_person, admin, set_contribution, usual_rules, with_server }
 
 with scenarios, Keys, KeyChecks = scenes.test_keys()
 
@@ -30,14 +31,13 @@ test "a month that had no rules can be given some and paid, after a later one ha
   with_server(() => {
     lee = scenes.add_shared_child("lee", contribution: 10)
     lee.attend(lee.center, ["2027-01-04 08:00-12:00", "2027-02-01 08:00-12:00"])
-    contributions = "/families/{lee.family_id}/contributions"
     expect admin().put("/rules/2027-02", usual_rules).status() == 204
-    expect admin().put("{contributions}/2027-02", `{"amount":15}`).status() == 204
+    expect set_contribution(lee.family_id, "2027-02", 15).status() == 204
     _ = lee.pay("2027-02")
 
     expect lee.pay("2027-01").text_at("code") == "no_rules"
     expect admin().put("/rules/2027-01", usual_rules.replace("20", "25")).status() == 204
-    expect admin().put("{contributions}/2027-01", `{"amount":5}`).status() == 204
+    expect set_contribution(lee.family_id, "2027-01", 5).status() == 204
     _ = lee.pay("2027-01")
     expect scenes.saved_payments() == ["center 30.00 15.00", "center 30.00 5.00"]
   })
@@ -60,7 +60,7 @@ fn Terms.set(edit self, month: Int, rate: Int) {
   is_harmless = @paid.all(each => after.in_force(each) == @in_force(each))
   for reply in [
     admin().put("/rules/2026-0{month}", usual_rules.replace("20", "{rate}")),
-    admin().put("/families/1/contributions/2026-0{month}", "\{\"amount\":{rate - 1}}"),
+    set_contribution(1, "2026-0{month}", Usd.units((rate - 1) * 100)),
   ] {
     expect reply.status() == if is_harmless { 204 } else { 409 }
   }

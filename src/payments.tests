@@ -227,6 +227,6 @@ fn Change.send(self, lee: scenes.SharedChild) -> scenarios.Reply {
     :lower_award =>
       AwardBody { provider_ids: [lee.center.id], weekly_hours: 1 }.replace(lee.award_id)
     :raise_rate => scenes.admin().put("/rules/2027-02", scenes.usual_rules.replace("50", "60"))
-    :raise_contribution => scenes.admin().put("/families/1/contributions/2027-02", `{"amount":15}`)
+    :raise_contribution => scenes.set_contribution(lee.family_id, "2027-02", 15)
   }
 }

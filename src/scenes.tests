@@ -32,6 +32,8 @@ pub fn admin() -> TestClient { with_token("admin", admin_token) }
 
 pub data Person { id: Int, client: TestClient }
 
+pub fn first_admin() -> Person { Person { id: 1, client: admin() } }
+
 pub fn add_person(name: Str, role: Role, kind: ProviderKind? = none) -> Person {
   body = json.object().put("name", name).put("role", role).put("provider_kind", kind).finish()
   id = admin().post("/accounts", body).int_at("id")
@@ -53,6 +55,11 @@ pub fn add_household(name: Str, contribution: Usd = 0) -> Household {
     json.object().put("name", name).put("parent_ids", [parent.id]).put("contribution", contribution)
   id = admin().post("/families", body.finish()).int_at("id")
   Household { id, parent, child_id: enroll_child(id, "{name}'s child") }
+}
+
+pub fn set_contribution(family_id: Int, month: Str, amount: Usd) -> Reply {
+  body = json.object().put("amount", amount).finish()
+  admin().put("/families/{family_id}/contributions/{month}", body)
 }
 
 pub fn enroll_child(family_id: Int, name: Str) -> Int {
@@ -98,7 +105,7 @@ pub fn add_shared_child(name: Str, contribution: Usd = 0, weekly_hours: Hours = 
 data LineBody is Json { date: Text, start: Text, end: Text, kind: Text }
 
 // A line is written as "2027-02-01 08:00-12:00", with " absent" after it if it's an absence.
-pub fn Person.submit(self, child_id: Int, lines: [Str]) -> Reply {
+pub fn Person.submit(self, child_id: Int, lines: [Text]) -> Reply {
   bodies = lines.map(line => LineBody {
     date: line[..10],
     start: line[11..16],
@@ -124,19 +131,11 @@ pub fn Person.dispute(self, line_ids: [Int]) -> Reply {
   @client.post("/disputes", json.object().put("line_ids", line_ids).finish())
 }
 
-fn correction_body(line_ids: [Int], start: Str?, end: Str?) -> Text {
+pub fn Person.correct(self, line_ids: [Int], start: Str? = none, end: Str? = none) -> Reply {
   var body = json.object().put("line_ids", line_ids)
   if start is some(time) { body = body.put("start", time) }
   if end is some(time) { body = body.put("end", time) }
-  body.finish()
-}
-
-pub fn Person.correct(self, line_ids: [Int], start: Str? = none, end: Str? = none) -> Reply {
-  @client.post("/corrections", correction_body(line_ids, start, end))
-}
-
-pub fn correct_lines(line_ids: [Int], start: Str? = none, end: Str? = none) -> Reply {
-  admin().post("/corrections", correction_body(line_ids, start, end))
+  @client.post("/corrections", body.finish())
 }
 
 pub fn with_rules(scene: fn()) {
@@ -147,7 +146,7 @@ pub fn with_rules(scene: fn()) {
 }
 
 // The provider submits the lines, and the parent confirms them.
-pub fn SharedChild.attend(self, provider: Person, lines: [Str]) {
+pub fn SharedChild.attend(self, provider: Person, lines: [Text]) {
   reply = provider.submit(@child_id, lines)
   ids = List.filled_by(lines.size, i => reply.int_at("line_ids.{i}"))
   expect @parent.confirm(ids).status() == 204
@@ -157,6 +156,8 @@ pub fn SharedChild.attend(self, provider: Person, lines: [Str]) {
 pub fn november_weekdays(hours: Str) -> List<Text> {
   List.filled_by(21, i => "2026-11-{(2 + i / 5 * 7 + i % 5).zero_pad(2)} {hours}")
 }
+
+pub fn lines_of_november() -> Reply { admin().get("/months/2026-11/lines") }
 
 pub fn SharedChild.pay(self, month: Str) -> Reply {
   admin().post("/families/{@family_id}/months/{month}/payments", "")

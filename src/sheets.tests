@@ -9,7 +9,7 @@ with scenarios, Keys, KeyChecks = scenes.test_keys()
 test "only an approved provider submits a sheet" {
   with_server(() => {
     lee = add_shared_child("lee")
-    sheet = ["2027-02-01 08:00-12:00", "2027-02-02 08:00-12:00 absent"]
+    sheet: List<Text> = ["2027-02-01 08:00-12:00", "2027-02-02 08:00-12:00 absent"]
     expect lee.center.submit(lee.child_id, sheet).json_at("line_ids") == "[1,2]"
     expect lee.parent.submit(lee.child_id, sheet).status() == 403
     expect lee.center.submit(add_household("kim").child_id, sheet).status() == 404
@@ -56,7 +56,7 @@ test "a provider has at most eight lines for a child on one date" {
   with_server(() => {
     lee = add_shared_child("lee")
     lines = List.filled_by(9, i => "2027-02-01 1{i}:00-1{i}:30")
-    expect lee.center.submit(lee.child_id, lines[..8].map(line => line[..])).status() == 201
+    expect lee.center.submit(lee.child_id, lines[..8]).status() == 201
     expect lee.center.submit(lee.child_id, [lines[8]]).text_at("code") == "too_many_lines"
   })
 }
@@ -65,7 +65,7 @@ test "a paid or disputed line counts toward the eight, but not one that's withdr
   scenes.with_rules(() => {
     lee = add_shared_child("lee")
     lines = List.filled_by(8, i => "2026-11-02 {(8 + i).zero_pad(2)}:00-{(8 + i).zero_pad(2)}:30")
-    lee.attend(lee.center, lines.map(line => line[..]))
+    lee.attend(lee.center, lines)
     _ = lee.parent.dispute([1])
     _ = lee.pay("2026-11")
     (at_four, at_five) = ("2026-11-02 16:00-16:30", "2026-11-02 17:00-17:30")
