@@ -3,7 +3,7 @@
 import keys { KeyChecks }
 import server/scenarios
 import server/two_worlds
-import ./scenes { AwardBody, add_household, add_shared_child, admin, with_rules }
+import ./scenes { add_shared_child, admin, with_rules }
 
 with scenarios, Keys, KeyChecks = scenes.test_keys()
 
@@ -15,12 +15,11 @@ const month_paths: List<Text> = [
 test "another family can't tell what care a child had, or what it cost, even at the same center" {
   set_time_limit(5m)
   two_worlds.run(with_rules, worlds => {
-    (lee, kim) = (add_shared_child("lee", contribution: 10), add_household("kim", contribution: 10))
-    stranger = scenes.add_person("kim's home", :provider, :home)
-    _ = AwardBody { provider_ids: [lee.center.id, stranger.id] }.add_for(kim.child_id)
+    lee = add_shared_child("lee", contribution: 10)
+    kim = lee.add_neighbor("kim", contribution: 10)
     _ = worlds.secretly_either(
       owner: lee.parent.client,
-      outsiders: [kim.parent.client, stranger.client],
+      outsiders: [kim.parent.client, kim.home.client],
       () => {
         lee.attend(lee.center, ["2027-02-01 08:00-17:00"])
         lee.pay("2027-02")
@@ -31,16 +30,9 @@ test "another family can't tell what care a child had, or what it cost, even at 
       },
     )
 
-    kims = scenes.SharedChild {
-      ..lee,
-      family_id: kim.id,
-      child_id: kim.child_id,
-      parent: kim.parent,
-    }
-
-    kims.attend(lee.center, ["2027-02-02 12:00-13:00"])
-    kims.attend(stranger, ["2027-02-01 12:00-17:00"])
-    _ = kims.pay("2027-02")
+    kim.attend(lee.center, ["2027-02-02 12:00-13:00"])
+    kim.attend(kim.home, ["2027-02-01 12:00-17:00"])
+    _ = kim.pay("2027-02")
     worlds.also_get(month_paths)
   })
 }
@@ -48,8 +40,8 @@ test "another family can't tell what care a child had, or what it cost, even at 
 test "a parent can't tell what their provider owes for another family's care" {
   set_time_limit(5m)
   two_worlds.run(with_rules, worlds => {
-    (lee, kim) = (add_shared_child("lee"), add_household("kim", contribution: 10))
-    _ = AwardBody { provider_ids: [lee.center.id] }.add_for(kim.child_id)
+    lee = add_shared_child("lee")
+    kim = lee.add_neighbor("kim", contribution: 10)
     lee.attend(lee.center, [
       "2027-02-01 08:00-09:00",
       "2027-02-01 09:00-14:00",
@@ -65,15 +57,8 @@ test "a parent can't tell what their provider owes for another family's care" {
       () => scenes.reverse_lines([3]),
     )
 
-    kims = scenes.SharedChild {
-      ..lee,
-      family_id: kim.id,
-      child_id: kim.child_id,
-      parent: kim.parent,
-    }
-
-    kims.attend(lee.center, ["2027-02-02 12:00-13:00"])
-    _ = kims.pay("2027-02")
+    kim.attend(lee.center, ["2027-02-02 12:00-13:00"])
+    _ = kim.pay("2027-02")
     worlds.also_get(month_paths + ["/payments/2", "/providers/{lee.center.id}/balance"])
   })
 }

@@ -217,10 +217,8 @@ test "a line that was cut short is reversed whole, and then counts as withdrawn"
 
 test "one reversal may span a family's children, but not families or months" {
   with_rules(() => {
-    (lee, kim) = (add_shared_child("lee"), add_shared_child("kim"))
-    sibling = SharedChild { ..lee, child_id: scenes.enroll_child(lee.family_id, "sibling") }
-    _ = AwardBody { provider_ids: [lee.center.id] }.add_for(sibling.child_id)
-    _ = AwardBody { provider_ids: [lee.center.id] }.replace(kim.award_id)
+    lee = add_shared_child("lee")
+    (kim, sibling) = (lee.add_neighbor("kim"), lee.add_sibling())
     for child in [lee, sibling, kim] { child.attend(lee.center, ["2026-11-02 08:00-12:00"]) }
     lee.attend(lee.center, ["2026-12-01 08:00-12:00"])
     for child in [lee, kim] { _ = child.pay("2026-11") }

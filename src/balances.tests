@@ -2,7 +2,7 @@ import keys { KeyChecks }
 import tasks
 import server/scenarios { Reply }
 import ./scenes {
-  AwardBody, SharedChild, add_person, add_shared_child, admin, reverse_lines, summary, with_rules,
+  SharedChild, add_person, add_shared_child, admin, reverse_lines, summary, with_rules,
 }
 
 with scenarios, Keys, KeyChecks = scenes.test_keys()
@@ -71,10 +71,8 @@ test "checks that are entered at once don't repay more than is owed" {
 }
 
 // Another family, which has no contribution and a part day at the same center in December.
-fn add_neighbor(name: Str, lee: SharedChild) -> SharedChild {
-  home = scenes.add_household(name)
-  _ = AwardBody { provider_ids: [lee.center.id] }.add_for(home.child_id)
-  child = SharedChild { ..lee, family_id: home.id, child_id: home.child_id, parent: home.parent }
+fn add_unpaid_family(name: Str, lee: SharedChild) -> SharedChild {
+  child = lee.add_neighbor(name)
   child.attend(lee.center, ["2026-12-01 08:00-12:00"])
   child
 }
@@ -84,7 +82,7 @@ const december: Str = "/months/2026-12/payments"
 test "families that are paid at once recover a debt once, and their parents aren't shown it" {
   with_rules(() => {
     lee = overpay_37()
-    families = [add_neighbor("kim", lee), add_neighbor("roy", lee)]
+    families = [add_unpaid_family("kim", lee), add_unpaid_family("roy", lee)]
     for family in families {
       preview = admin().get("/families/{family.family_id}/months/2026-12")
       expect summary(preview, "owed", ["net", "recovered", "payable"]) == ["30.00 30.00 0.00"]
@@ -111,7 +109,7 @@ test "families that are paid at once recover a debt once, and their parents aren
 test "a check that races a payment comes wholly before it, or is refused" {
   with_rules(() => {
     lee = overpay_37()
-    kim = add_neighbor("kim", lee)
+    kim = add_unpaid_family("kim", lee)
     outcomes = scenes.race_with_lead(20ms * each(0..=10), i => {
       if i == 0 { kim.pay("2026-12") } else { repay(lee.center.id, "20") }
     })

@@ -1,8 +1,8 @@
 import keys { KeyChecks }
 import server/scenarios { Reply }
 import ./scenes {
-  AwardBody, SeenLine, SharedChild, add_person, add_shared_child, admin, first_admin,
-  lines_of_november, outcome, race, reverse_lines, saved_payments, summary, with_rules,
+  SeenLine, SharedChild, add_person, add_shared_child, admin, first_admin, lines_of_november,
+  outcome, race, reverse_lines, saved_payments, summary, with_rules,
 }
 
 with scenarios, Keys, KeyChecks = scenes.test_keys()
@@ -150,8 +150,8 @@ test "a provider's own lines can't come to overlap, or to end in the future" {
 
 test "a disputed line is in the way, but not one that's gone, or another provider's or child's" {
   with_rules(() => {
-    (lee, kim) = (add_shared_child("lee"), add_shared_child("kim"))
-    _ = AwardBody { provider_ids: [lee.center.id] }.replace(kim.award_id)
+    lee = add_shared_child("lee")
+    kim = lee.add_neighbor("kim")
     lee.attend(lee.center, ["2026-11-02 06:00-07:00"])
     _ = lee.pay("2026-11")
     _ = reverse_lines([1])

@@ -86,8 +86,7 @@ test "paid care holds the contribution even if it earned nothing, or is a siblin
   with_server(() => {
     _ = admin().put("/rules/2026-01", scenes.usual_rules.replace(": 30,", ": 0,"))
     lee = scenes.add_shared_child("lee", contribution: 130)
-    sibling = scenes.SharedChild { ..lee, child_id: scenes.enroll_child(lee.family_id, "sibling") }
-    _ = scenes.AwardBody { provider_ids: [lee.center.id] }.add_for(sibling.child_id)
+    sibling = lee.add_sibling()
     lee.attend(lee.center, ["2026-11-02 08:00-17:00"])
     sibling.attend(lee.center, ["2026-11-30 08:00-09:00"])
     _ = lee.pay("2026-11")

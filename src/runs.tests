@@ -28,8 +28,8 @@ test "a run needs a month that has ended and has rules" {
 
 test "asking to pay one family doesn't pay the whole office" {
   with_rules(() => {
-    (lee, kim) = (add_shared_child("lee", weekly_hours: 50), add_shared_child("kim"))
-    _ = scenes.AwardBody { provider_ids: [lee.center.id], weekly_hours: 50 }.replace(kim.award_id)
+    lee = add_shared_child("lee", weekly_hours: 50)
+    kim = lee.add_neighbor("kim")
     for child in [lee, kim] { child.attend(lee.center, ["2026-11-02 08:00-17:00"]) }
     wanda = scenes.add_person("wanda", :caseworker).client
     expect [

@@ -95,11 +95,32 @@ pub data SharedChild {
 }
 
 pub fn add_shared_child(name: Str, contribution: Usd = 0, weekly_hours: Hours = 40) -> SharedChild {
-  Household { id, parent, child_id } = add_household(name, contribution)
+  household = add_household(name, contribution)
   center = add_person("{name}'s center", :provider, :center)
-  home = add_person("{name}'s home", :provider, :home)
-  award = AwardBody { provider_ids: [center.id, home.id], weekly_hours }.add_for(child_id)
-  SharedChild { family_id: id, child_id, award_id: award.int_at("id"), parent, center, home }
+  household.award_care(center, add_person("{name}'s home", :provider, :home), weekly_hours)
+}
+
+// Another family's child at the same center, who has a home provider of their own.
+pub fn SharedChild.add_neighbor(self, name: Str, contribution: Usd = 0) -> SharedChild {
+  household = add_household(name, contribution)
+  household.award_care(@center, add_person("{name}'s home", :provider, :home))
+}
+
+// Another child of the same family, with the same providers.
+pub fn SharedChild.add_sibling(self) -> SharedChild {
+  child_id = enroll_child(@family_id, "sibling")
+  Household { id: @family_id, parent: @parent, child_id }.award_care(@center, @home)
+}
+
+fn Household.award_care(
+  self,
+  center: Person,
+  home: Person,
+  weekly_hours: Hours = 40,
+) -> SharedChild {
+  award = AwardBody { provider_ids: [center.id, home.id], weekly_hours }.add_for(@child_id)
+  award_id = award.int_at("id")
+  SharedChild { family_id: @id, child_id: @child_id, award_id, parent: @parent, center, home }
 }
 
 data LineBody is Json { date: Text, start: Text, end: Text, kind: Text }
