@@ -60,14 +60,22 @@ test "the rules of a paid month can't change" {
   })
 }
 
-// Returns the failure's text, which names the rule.
+// Returns the name of the rule that refuses it, or the rule's message if it has one.
 fn refusal_of(statement: sql.Statement) -> Text {
   with db.Pool = db.new_pool(), db.Db = test_db.of_scene() {
-    db.transaction(tx => tx.execute(statement)) catch e { return "{e.detail()}" }
+    db.transaction(tx => tx.execute(statement)) catch e { return rule_in("{e.detail()}") }
   }
 
   "saved"
 }
+
+fn rule_in(failure: Str) -> Text {
+  if failure.strip_prefix("it broke the rule ") is some(rule) { return rule }
+  (_, constraint) = failure.cut_text("(violates ")
+  (constraint else return failure).trim_suffix(")")
+}
+
+const line_is_paid: Str = "A line that has been paid can't be disputed or withdrawn."
 
 // A payment for the whole of one line. By default it's a part day at the home provider's rate.
 data Forged {
@@ -112,11 +120,11 @@ test "time that mustn't be paid is refused, even by plain SQL" {
     ])
 
     _ = lee.home.submit(lee.child_id, ["2027-02-17 08:00-09:00"])
-    expect refusal_of_paying(4).contains("no_minute_twice")
-    expect refusal_of_paying(5).contains("week_is_within_award")
-    expect refusal_of_paying(6).contains("absences_are_within_award")
+    expect refusal_of_paying(4) == "no_minute_twice"
+    expect refusal_of_paying(5) == "week_is_within_award"
+    expect refusal_of_paying(6) == "absences_are_within_award"
     expect refusal_of_paying(7) == "saved"
-    expect refusal_of_paying(8).contains("span_is_confirmed_and_approved")
+    expect refusal_of_paying(8) == "span_is_confirmed_and_approved"
   })
 }
 
@@ -129,7 +137,7 @@ test "a day has to have its spans' minutes, at the listed price, in the right pa
       Forged { ..day, extra_minutes: 1 },
       Forged { ..day, amount: 30, payee: lee.center.id },
     ] {
-      expect wrong.refusal().contains("paid_day_matches_its_spans")
+      expect wrong.refusal() == "paid_day_matches_its_spans_v2"
     }
 
     for wrong in [
@@ -139,7 +147,7 @@ test "a day has to have its spans' minutes, at the listed price, in the right pa
       Forged { ..day, family_id: kim.id },
       Forged { ..day, month: "2027-01-01", contribution: 10 },
     ] {
-      expect wrong.refusal().contains("paid_day_has_the_listed_price")
+      expect wrong.refusal() == "paid_day_has_the_listed_price_v2"
     }
 
     expect day.refusal() == "saved"
@@ -149,29 +157,29 @@ test "a day has to have its spans' minutes, at the listed price, in the right pa
 test "a date that has been paid isn't paid afresh for a late line, or added to for nothing" {
   with_paid_month(lee => {
     lee.attend(lee.center, ["2027-02-08 12:00-13:00", "2027-02-16 12:00-13:00"])
-    for (line_id, rule) in [(4, "paid_day_matches_its_spans"), (5, "span_is_in_a_paid_day")] {
+    for (line_id, rule) in [(4, "paid_day_matches_its_spans_v2"), (5, "span_is_in_a_paid_day")] {
       expect refusal_of("""
         insert into span select id, 1, child_id, 1, provider_id, date, start_minute, end_minute, kind
         from line where id = {line_id}
         """)
-        .contains(rule)
+        == rule
     }
 
     late = Forged { line_id: 4, amount: 0, extra_minutes: 60 }
-    expect Forged { ..late, extra_minutes: 0 }.refusal().contains("paid_day_matches_its_spans")
-    expect Forged { ..late, amount: 30 }.refusal().contains("paid_day_has_the_listed_price")
+    expect Forged { ..late, extra_minutes: 0 }.refusal() == "paid_day_matches_its_spans_v2"
+    expect Forged { ..late, amount: 30 }.refusal() == "paid_day_has_the_listed_price_v2"
     expect late.refusal() == "saved"
   })
 }
 
 test "a paid day can't be changed or removed" {
   with_paid_month(lee => {
-    expect refusal_of("update paid_day set kind = 'full'").contains("paid_day_is_final")
-    expect refusal_of("update paid_day set minutes = minutes").contains("paid_day_is_final")
-    expect refusal_of("update paid_day set date = date + 14").contains("span_is_in_a_paid_day")
-    expect refusal_of("delete from paid_day").contains("span_is_in_a_paid_day")
+    expect refusal_of("update paid_day set kind = 'full'") == "paid_day_is_final"
+    expect refusal_of("update paid_day set minutes = minutes") == "paid_day_is_final"
+    expect refusal_of("update paid_day set date = date + 14") == "span_is_in_a_paid_day"
+    expect refusal_of("delete from paid_day") == "span_is_in_a_paid_day"
     expect refusal_of("insert into paid_day values (1, {lee.child_id}, '2027-02-02', 0, 'part', 0)")
-      .contains("paid_day_matches_its_spans")
+      == "paid_day_matches_its_spans_v2"
   })
 }
 
@@ -183,12 +191,12 @@ test "a second contribution is refused, and so is a change to a payment" {
         values (1, '2027-02-01', {lee.home.id}, 20, 10) returning id)
       insert into paid_day select id, 1, '2027-02-02', 60, 'part', 20 from again
       """)
-      .contains("contribution_is_deducted_once")
+      == "contribution_is_deducted_once_v2"
 
-    expect refusal_of("update paid_day set amount = 1").contains("payment_adds_up")
-    expect refusal_of("update payment set contribution = 0").contains("payment_is_final")
-    expect refusal_of("update span set end_minute = end_minute - 1").contains("span_is_final")
-    expect refusal_of("delete from span").contains("span_is_kept")
+    expect refusal_of("update paid_day set amount = 1") == "payment_adds_up"
+    expect refusal_of("update payment set contribution = 0") == "payment_is_final"
+    expect refusal_of("update span set end_minute = end_minute - 1") == "span_is_final"
+    expect refusal_of("delete from span") == "span_is_kept_unless_reversed"
   })
 }
 
@@ -217,7 +225,7 @@ test "a reversal has to take back the listed price, and keep the contribution" {
       (ForgedReversal { contribution: 1 }, "contribution_is_still_borne_once"),
       (ForgedReversal { listed_line: 2 }, "reversed_span_is_in_its_adjustment"),
     ] {
-      expect wrong.refusal().contains(rule)
+      expect wrong.refusal() == rule
     }
 
     expect ForgedReversal {}.refusal() == "saved"
@@ -232,22 +240,21 @@ test "a share can't be moved past a provider's earnings" {
       insert into adjustment (family_id, month, provider_id, gross, contribution, made_by)
       values (1, '2027-02-01', {lee.home.id}, 0, 21, 1)
       """)
-      .contains("share_is_within_earnings")
+      == "share_is_within_earnings"
   })
 }
 
 test "a reversal can't be changed, removed or only marked" {
   with_paid_month(_ => {
     expect ForgedReversal {}.refusal() == "saved"
-    expect refusal_of("update adjustment set reason = 'other'").contains("adjustment_is_final")
-    expect refusal_of("update reversed_span set kind = kind").contains("reversed_span_is_final")
-    expect refusal_of("delete from reversed_span").contains("reversed_span_is_kept")
+    expect refusal_of("update adjustment set reason = 'other'") == "adjustment_is_final"
+    expect refusal_of("update reversed_span set kind = kind") == "reversed_span_is_final"
+    expect refusal_of("delete from reversed_span") == "reversed_span_is_kept"
     expect refusal_of("with gone as (delete from reversed_span) delete from adjustment")
-      .contains("adjustment_is_kept")
+      == "adjustment_is_kept"
     expect refusal_of("update line set status = 'confirmed' where id = 1")
-      .contains("reversed_line_is_final")
-    expect refusal_of("update line set status = 'reversed' where id = 2")
-      .contains("A line that has been paid")
+      == "reversed_line_is_final"
+    expect refusal_of("update line set status = 'reversed' where id = 2") == line_is_paid
   })
 }
 
@@ -256,11 +263,10 @@ test "a day that's paid after a reversal doesn't count the reversed minutes" {
     lee.attend(lee.center, ["2027-02-01 12:00-13:00"])
     expect ForgedReversal {}.refusal() == "saved"
     day = Forged { line_id: 4, amount: 30, recovered: 30 }
-    expect Forged { ..day, amount: 0, recovered: 0 }.refusal()
-      .contains("paid_day_has_the_listed_price")
-    expect Forged { ..day, extra_minutes: 1 }.refusal().contains("paid_day_matches_its_spans")
+    expect Forged { ..day, amount: 0, recovered: 0 }.refusal() == "paid_day_has_the_listed_price_v2"
+    expect Forged { ..day, extra_minutes: 1 }.refusal() == "paid_day_matches_its_spans_v2"
     expect Forged { ..day, contribution: 1, recovered: 29 }.refusal()
-      .contains("contribution_is_deducted_once")
+      == "contribution_is_deducted_once_v2"
     expect day.refusal() == "saved"
   })
 }
@@ -274,11 +280,11 @@ fn refusal_of_repaying(provider_id: Int, amount: Int) -> Text {
 test "a repayment has to be owed, and is final" {
   with_paid_month(lee => {
     expect ForgedReversal {}.refusal() == "saved"
-    expect refusal_of_repaying(lee.home.id, 1).contains("repayment_was_owed")
+    expect refusal_of_repaying(lee.home.id, 1) == "repayment_was_owed"
     expect refusal_of_repaying(lee.center.id, 20) == "saved"
-    expect refusal_of_repaying(lee.center.id, 11).contains("repayment_was_owed")
-    expect refusal_of("update repayment set amount = 1").contains("repayment_is_final")
-    expect refusal_of("delete from repayment").contains("repayment_is_kept")
+    expect refusal_of_repaying(lee.center.id, 11) == "repayment_was_owed"
+    expect refusal_of("update repayment set amount = 1") == "repayment_is_final"
+    expect refusal_of("delete from repayment") == "repayment_is_kept"
   })
 }
 
@@ -289,12 +295,12 @@ test "a payment recovers what's owed, and no more" {
     expect refusal_of_repaying(lee.center.id, 10) == "saved"
     day = Forged { line_id: 4, amount: 30 }
     for recovered in [0, 19, 21] {
-      expect Forged { ..day, recovered }.refusal().contains("payment_recovers_what_is_owed")
+      expect Forged { ..day, recovered }.refusal() == "payment_recovers_what_is_owed"
     }
 
     expect Forged { ..day, recovered: 20 }.refusal() == "saved"
-    expect Forged { ..day, line_id: 5, recovered: 1 }.refusal().contains("recovers_what_is_owed")
-    expect refusal_of_repaying(lee.center.id, 1).contains("repayment_was_owed")
+    expect Forged { ..day, line_id: 5, recovered: 1 }.refusal() == "payment_recovers_what_is_owed"
+    expect refusal_of_repaying(lee.center.id, 1) == "repayment_was_owed"
   })
 }
 
@@ -310,10 +316,10 @@ fn refusal_of_correcting(line_id: Int, start: Int, end: Int) -> Text {
 
 test "a paid line's times can't change, even once it's reversed" {
   with_paid_month(_ => {
-    expect refusal_of_correcting(1, 481, 720).contains("A line that has been paid")
-    expect refusal_of_correcting(1, 480, 719).contains("A line that has been paid")
+    expect refusal_of_correcting(1, 481, 720) == line_is_paid
+    expect refusal_of_correcting(1, 480, 719) == line_is_paid
     expect ForgedReversal {}.refusal() == "saved"
-    expect refusal_of_correcting(1, 480, 719).contains("reversed_line_is_final")
+    expect refusal_of_correcting(1, 480, 719) == "reversed_line_is_final"
   })
 }
 
@@ -321,13 +327,13 @@ test "the times that were first submitted can't be lost" {
   with_paid_month(lee => {
     _ = lee.home.submit(lee.child_id, ["2027-02-16 08:00-09:00"])
     rule = "submitted_times_are_kept"
-    expect refusal_of("update line set start_minute = 481 where id = 4").contains(rule)
-    expect refusal_of("update line set end_minute = 539 where id = 4").contains(rule)
+    expect refusal_of("update line set start_minute = 481 where id = 4") == rule
+    expect refusal_of("update line set end_minute = 539 where id = 4") == rule
     expect refusal_of_correcting(4, 481, 539) == "saved"
-    expect refusal_of("update line set submitted_start_minute = 481 where id = 4").contains(rule)
-    expect refusal_of("update line set submitted_end_minute = 539 where id = 4").contains(rule)
+    expect refusal_of("update line set submitted_start_minute = 481 where id = 4") == rule
+    expect refusal_of("update line set submitted_end_minute = 539 where id = 4") == rule
     expect refusal_of("update line set submitted_start_minute = null, submitted_end_minute = null")
-      .contains(rule)
+      == rule
   })
 }
 
@@ -337,13 +343,17 @@ test "a confirmed line can't gain a minute, even one that the parent once confir
     expect refusal_of_correcting(4, 470, 530) == "saved"
     seen = scenes.SeenLine { id: 4, start: "07:50", end: "08:50" }
     expect lee.parent.confirm_times([seen]).status() == 204
-    expect refusal_of_correcting(4, 469, 530).contains("every_minute_was_confirmed")
-    expect refusal_of_correcting(4, 470, 531).contains("every_minute_was_confirmed")
+    expect refusal_of_correcting(4, 469, 530) == "every_minute_was_confirmed"
+    expect refusal_of_correcting(4, 470, 531) == "every_minute_was_confirmed"
     expect refusal_of_correcting(4, 471, 529) == "saved"
-    expect refusal_of_correcting(4, 470, 529).contains("confirmed_line_gains_no_minute")
-    expect refusal_of_correcting(4, 471, 530).contains("confirmed_line_gains_no_minute")
+    expect refusal_of_correcting(4, 470, 529) == "confirmed_line_gains_no_minute"
+    expect refusal_of_correcting(4, 471, 530) == "confirmed_line_gains_no_minute"
   })
 }
+
+// The migrations that had landed before reversals, which are all of those before create_adjustment.
+// A scene starts with these and some old rows, and the server then runs the rest.
+fn steps_before_reversals() -> List<db.Step> { Migrations.steps[..28] }
 
 // A month as the server saved it before there were reversals, with one date paid in two pieces.
 const rows_before_reversals: Sql = """
@@ -374,9 +384,8 @@ const second_old_payment: Sql = """
   """
 
 test "payments from before there were reversals recovered nothing, and can be reversed" {
-  old_steps = Migrations.steps[..28]
   inserts = [rows_before_reversals, first_old_payment, second_old_payment]
-  test_db.run(main.main, old_steps, inserts: inserts, () => {
+  test_db.run(main.main, steps_before_reversals(), inserts: inserts, () => {
     expect scenes.summary(admin().get("/months/2026-11/payments"), "items", [
       "recovered", "payable",
     ]) == ["0.00 17.00", "0.00 20.00"]
@@ -387,7 +396,7 @@ test "payments from before there were reversals recovered nothing, and can be re
 
 test "a line that was confirmed before there were corrections was confirmed as it was submitted" {
   inserts = [rows_before_reversals, first_old_payment]
-  test_db.run(main.main, Migrations.steps[..28], inserts: inserts, () => {
+  test_db.run(main.main, steps_before_reversals(), inserts: inserts, () => {
     path = "/months/2026-11/lines"
     expect not admin().get(path).body.contains("submitted_")
     expect scenes.first_admin().correct([1], end: "11:00").text_at("code") == "already_paid"
