@@ -49,6 +49,9 @@ fn add_award(office: Office, edit tx: Tx, id: Int, terms: Terms) -> Created<Adde
   Created(added)
 }
 
+// The database refuses with 409 any terms that wouldn't cover what's been paid. The dates, hours
+// and absences are checked by award_covers_what_is_paid_v2, and the providers by span's key to
+// approval.
 fn amend_award(office: Office, edit tx: Tx, id: Int, terms: Terms) {
   child_id = error.found(tx.one<Int>("select child_id from {office.awards()} where id = {id}"))
   check_terms(office, edit tx, child_id, terms, replaces: id)
@@ -61,6 +64,7 @@ fn amend_award(office: Office, edit tx: Tx, id: Int, terms: Terms) {
   approve(office, edit tx, id, terms.provider_ids)
 }
 
+// The database refuses one that has paid care with 409, by span's key to approval.
 fn remove_award(office: Office, edit tx: Tx, id: Int) {
   tx.must_change("delete from {office.awards()} where id = {id}")
 }

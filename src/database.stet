@@ -1,4 +1,29 @@
-// The tables, and the rules that the database itself keeps.
+// The tables, and the rules that the database itself keeps. The steps below are a history, in which
+// some rules are later replaced, so this says which hold today.
+//
+// An honest request can break these, and gets its 409 from here. Its handler has no check for them.
+//   paid_line_is_final_v2          refuses to dispute or withdraw a line that has paid minutes
+//   award_covers_what_is_paid_v2   refuses to shorten or lower an award past what's been paid
+//   span's key to approval         refuses to remove an award, or a provider, that has paid care
+//
+// No request should break the rest. They catch a slip in this program, or in another that writes.
+//   award           one_award_a_day
+//   line            confirmed_line_gains_no_minute, every_minute_was_confirmed,
+//                   submitted_times_are_kept, reversed_line_is_final
+//   span            no_minute_twice, span_is_confirmed_and_approved, week_is_within_award,
+//                   absences_are_within_award, span_is_in_a_paid_day, span_is_final,
+//                   span_is_kept_unless_reversed
+//   paid_day        paid_day_matches_its_spans_v2, paid_day_has_the_listed_price_v2,
+//                   paid_day_is_final
+//   payment         payment_adds_up, contribution_is_deducted_once_v2,
+//                   payment_recovers_what_is_owed, payment_is_final
+//   adjustment      adjustment_leaves_the_listed_price, share_is_within_earnings,
+//                   contribution_is_still_borne_once, adjustment_is_final, adjustment_is_kept
+//   reversed_span   reversed_span_is_in_its_adjustment, reversed_span_is_final,
+//                   reversed_span_is_kept
+//   repayment       repayment_was_owed, repayment_is_final, repayment_is_kept
+//
+// Each table's own keys and checks all still hold.
 import server/db
 import server/db_rules
 import server/idempotency_sql
@@ -145,12 +170,16 @@ pub Migrations is db.Schema {
           primary key (family_id, from_month))
         """,
     ),
+
+    // No longer in force. paid_line_is_final_v2 replaces it.
     db_rules.on_update(
       "paid_line_is_final",
       "line",
       "new.status = old.status or not exists (select 1 from span where span.line_id = new.id)",
       message: "A line that has been paid can't be disputed or withdrawn.",
     ),
+
+    // No longer in force. award_covers_what_is_paid_v2 replaces it.
     db_rules.on_update(
       "award_covers_what_is_paid",
       "award",
@@ -163,8 +192,8 @@ pub Migrations is db.Schema {
       message: "An award has to cover what it has paid. To lower it, end it and add another.",
     ),
 
-    // The settlement never breaks the rules from here on. They catch a slip in what it's given, or
-    // in how its answer is saved.
+    // The settlement is proved to keep these four rules about spans. They catch a slip in what it's
+    // given, or in how its answer is saved.
     db.step(
       "pay_no_minute_twice",
       """
@@ -210,6 +239,8 @@ pub Migrations is db.Schema {
             and extract(year from span.date) = extract(year from new.date))
         """,
     ),
+
+    // No longer in force. contribution_is_deducted_once_v2 replaces it.
     db_rules.on_insert(
       "contribution_is_deducted_once",
       "payment",
@@ -222,6 +253,8 @@ pub Migrations is db.Schema {
           from payment where payment.family_id = new.family_id and payment.month = new.month)
         """,
     ),
+
+    // A payment is the sum of its days, and neither it nor its spans can be edited.
     db_rules.always(
       "payment_adds_up",
       "payment",
@@ -229,7 +262,11 @@ pub Migrations is db.Schema {
     ),
     db_rules.on_update("payment_is_final", "payment", "false"),
     db_rules.on_update("span_is_final", "span", "false"),
+
+    // No longer in force. span_is_kept_unless_reversed replaces it.
     db_rules.on_delete("span_is_kept", "span", "false"),
+
+    // Why the rest of a line wasn't paid, when its month was last paid.
     db.step("add_line_hold", "alter table line add column hold text"),
     jobs_sql.create_calls_table,
     db.step(
@@ -249,7 +286,7 @@ pub Migrations is db.Schema {
         """,
     ),
 
-    // These tie the money to the minutes.
+    // This key and the rules about paid days tie the money to the minutes.
     db.step(
       "tie_span_to_paid_day",
       """
@@ -259,7 +296,7 @@ pub Migrations is db.Schema {
         """,
     ),
 
-    // A day's `minutes` are for its whole date, so they count the spans of earlier payments too.
+    // No longer in force. paid_day_matches_its_spans_v2 replaces it.
     db_rules.always(
       "paid_day_matches_its_spans",
       "paid_day",
@@ -275,8 +312,7 @@ pub Migrations is db.Schema {
         """,
     ),
 
-    // With earlier payments for its date, it comes to the rate in force. It has to be in a payment
-    // for its own family and month, or it would bear the wrong contribution.
+    // No longer in force. paid_day_has_the_listed_price_v2 replaces it.
     db_rules.on_insert(
       "paid_day_has_the_listed_price",
       "paid_day",
@@ -299,6 +335,8 @@ pub Migrations is db.Schema {
                   select other.provider_id from payment other where other.id = paid_day.payment_id)))
         """,
     ),
+
+    // What's paid later for the same date is a new day, in a new payment.
     db_rules.on_update("paid_day_is_final", "paid_day", "false"),
 
     // A reversal moves its lines' spans to reversed_span, so the rules about spans count only
@@ -404,9 +442,11 @@ pub Migrations is db.Schema {
       contribution_is_borne_once,
     ),
 
-    // These three replace the rules of the same names, to allow for reversals.
+    // This and the next two rules replace earlier ones, to allow for reversals.
     db_rules.on_insert("contribution_is_deducted_once_v2", "payment", contribution_is_borne_once),
     db_rules.drop("contribution_is_deducted_once"),
+
+    // A day's `minutes` are for its whole date, so they count the spans of earlier payments too.
     db_rules.always(
       "paid_day_matches_its_spans_v2",
       "paid_day",
@@ -429,7 +469,8 @@ pub Migrations is db.Schema {
     ),
     db_rules.drop("paid_day_matches_its_spans"),
 
-    // A day earns its date's price, less the price of the minutes that were paid before it.
+    // A day earns its date's price, less the price of the minutes that were paid before it. It has
+    // to be in a payment for its own family and month, or it would bear the wrong contribution.
     db_rules.on_insert(
       "paid_day_has_the_listed_price_v2",
       "paid_day",
@@ -535,6 +576,9 @@ pub Migrations is db.Schema {
 
     // The times that a parent last confirmed or disputed. One who answered before this step saw the
     // submitted times. An older build wouldn't record them.
+    //
+    // Only this constraint reads them. It catches what the next rule can't, which is a line that
+    // grew while it wasn't confirmed, and is then marked confirmed with no new answer recorded.
     db.step(
       "add_line_reviewed_times",
       """
@@ -546,6 +590,9 @@ pub Migrations is db.Schema {
             and end_minute <= coalesce(reviewed_end_minute, submitted_end_minute, end_minute)))
         """,
     ).block_rollback(),
+
+    // This looks at one update. Unlike the constraint, it refuses a minute that the parent once
+    // confirmed and a correction then took away.
     db_rules.on_update(
       "confirmed_line_gains_no_minute",
       "line",

@@ -351,6 +351,15 @@ test "a confirmed line can't gain a minute, even one that the parent once confir
   })
 }
 
+test "a line that grew while it was unconfirmed can't just be marked confirmed again" {
+  with_paid_month(lee => {
+    lee.attend(lee.home, ["2027-02-16 08:00-09:00"])
+    expect lee.home.correct([4], end: "10:00").status() == 204
+    expect refusal_of("update line set status = 'confirmed' where id = 4")
+      == "every_minute_was_confirmed"
+  })
+}
+
 // The migrations that had landed before reversals, which are all of those before create_adjustment.
 // A scene starts with these and some old rows, and the server then runs the rest.
 fn steps_before_reversals() -> List<db.Step> { Migrations.steps[..28] }

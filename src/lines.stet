@@ -63,6 +63,7 @@ fn confirm(parent: Parent, edit tx: Tx, confirmation: Confirmation) {
 
 data Dispute is Json { line_ids: LineIds }
 
+// The database refuses a paid line with 409, by paid_line_is_final_v2.
 fn dispute(parent: Parent, edit tx: Tx, request: Dispute) {
   lines = find_to_review(parent, edit tx, request.line_ids)
   set_status(parent, edit tx, lines, :disputed)
@@ -87,6 +88,7 @@ fn find_to_review(parent: Parent, edit tx: Tx, ids: [Int]) -> List<Standing> {
   found
 }
 
+// The reviewed times are for the database's every_minute_was_confirmed.
 fn set_status(parent: Parent, edit tx: Tx, lines: [Standing], status: Status) {
   tx.execute("""
     update {parent.lines()} set status = {status}, status_by = {parent.id}, status_at = now(),
@@ -95,7 +97,8 @@ fn set_status(parent: Parent, edit tx: Tx, lines: [Standing], status: Status) {
     """)
 }
 
-// The line is kept, for the record.
+// The line is kept, for the record. The database refuses a paid one with 409, by
+// paid_line_is_final_v2.
 fn withdraw(viewer: Viewer, edit tx: Tx, id: Int) {
   lines = viewer.lines_to_withdraw()
   status = error.found(tx.one<Status>("select status from {lines} where id = {id}"))
