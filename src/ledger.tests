@@ -130,31 +130,32 @@ fn Model.submit(edit self, entry: Entry) {
 }
 
 // A confirmation has the times in `seen`, or else only the line's id.
-fn Model.set_status(edit self, at: Int, status: Status, seen: (Int, Int)? = none) {
+fn Model.confirm(edit self, at: Int, seen: (Int, Int)? = none) {
   entry = @entries[at]
-  reply = match status {
-    :confirmed => if seen is some((from, to)) {
-      @parent.confirm_times([
-        scenes.SeenLine { id: line_id(at), start: clock(from), end: clock(to) },
-      ])
-    } else {
-      @parent.confirm([line_id(at)])
-    }
-    :withdrawn => @providers[entry.provider].client.delete("/lines/{line_id(at)}")
-    else => @parent.dispute([line_id(at)])
-  }
-
-  is_refused = if entry.is_gone() {
-    status != :withdrawn
-  } else if status == :confirmed {
-    if seen is some(times) { times != (entry.from, entry.to) } else { entry.was_corrected }
+  (reply, is_for_its_times) = if seen is some((from, to)) {
+    times = scenes.SeenLine { id: line_id(at), start: clock(from), end: clock(to) }
+    (@parent.confirm_times([times]), (from, to) == (entry.from, entry.to))
   } else {
-    status != entry.status and entry.paid_hours > 0
+    (@parent.confirm([line_id(at)]), not entry.was_corrected)
   }
 
+  is_refused = entry.is_gone() or not is_for_its_times
   expect reply.status() == if is_refused { 409 } else { 204 }
-  if is_refused or entry.is_gone() or status == entry.status { return }
-  @entries[at].status = status
+  if not is_refused { @entries[at].status = :confirmed }
+}
+
+fn Model.dispute(edit self, at: Int) {
+  is_refused = @entries[at].is_gone() or @entries[at].paid_hours > 0
+  expect @parent.dispute([line_id(at)]).status() == if is_refused { 409 } else { 204 }
+  if not is_refused { @entries[at].status = :disputed }
+}
+
+fn Model.withdraw(edit self, at: Int) {
+  entry = @entries[at]
+  is_refused = entry.paid_hours > 0
+  reply = @providers[entry.provider].client.delete("/lines/{line_id(at)}")
+  expect reply.status() == if is_refused { 409 } else { 204 }
+  if not is_refused and not entry.is_gone() { @entries[at].status = :withdrawn }
 }
 
 fn clock(hour: Int) -> Text { "{hour.zero_pad(2)}:00" }
@@ -229,25 +230,6 @@ fn Model.amend_award(edit self, child: Int, award: Int, hours: Int, absences: In
   expect @award_body(award, after).replace(before.id).status() == if is_refused { 409 } else { 204 }
   if not is_refused { @terms[child][award] = after }
   @check_within_awards()
-}
-
-fn Model.raise_award(edit self, child: Int, award: Int) {
-  terms = @terms[child][award]
-  @amend_award(child, award, terms.hours + 2, terms.absences + 1)
-}
-
-// One figure or both are set to within one of what's been paid.
-fn Model.trim_award(edit self, edit rng: Rng) {
-  (child, award) = (if rng.below(4) == 0 { 1 } else { 0 }, rng.below(2))
-  terms = @terms[child][award]
-  (paid_hours, paid_absences) = @fullest(child, award)
-  hours = max(paid_hours - 1 + rng.below(3), 0)
-  absences = max(paid_absences - 1 + rng.below(3), 0)
-  match rng.below(3) {
-    0 => @amend_award(child, award, hours, terms.absences)
-    1 => @amend_award(child, award, terms.hours, absences)
-    else => @amend_award(child, award, hours, absences)
-  }
 }
 
 // However the awards were amended, no week or year is above the largest that paid in it.
@@ -330,6 +312,7 @@ fn Model.pay(edit self, month: Str) {
   }
 
   @check_lines(month)
+  @check_flagged_lines(month)
   @check_within_awards()
   @check_payments(month)
 }
@@ -413,7 +396,9 @@ fn Model.check_lines(self, month: Str) {
       expect page.text_at("items.{i}.submitted_end") == clock(entry.submitted.1)
     }
   }
+}
 
+fn Model.check_flagged_lines(self, month: Str) {
   flagged = @parent.client.get("/months/{month}/flagged-lines")
   ids = List.filled_by(flagged.int_at("items.size"), i => flagged.int_at("items.{i}.id"))
   for at, entry in @entries {
@@ -452,28 +437,91 @@ fn Model.check_payments(self, month: Str) {
     == min(@contributions[@contribution_from(month)], @earned(month, 0) + @earned(month, 1)) * 100
 }
 
-fn Model.take_step(edit self, edit rng: Rng) {
-  match rng.below(12) {
-    0..=5 => {
-      from = 10 + rng.below(9)
-      to = from + 1 + rng.below(5)
-      @submit(Entry {
-        child: if rng.below(4) == 0 { 1 } else { 0 },
-        provider: rng.below(2),
-        day: rng.below(dates.size),
-        from,
-        to,
-        submitted: (from, to),
-        is_absent: rng.below(3) == 0,
-      })
+// ## What a history can hold
 
-      if not @entries.is_empty() and rng.below(5) > 0 { @set_status(@entries.size - 1, :confirmed) }
-    }
-    6 | 7 => if not @entries.is_empty() {
-      @set_status(rng.below(@entries.size), [Status.confirmed, :disputed, :withdrawn][rng.below(3)])
-    }
-    8 => @raise_award(rng.below(2), rng.below(2))
-    else => @pay(months[rng.below(months.size)])
+// A history has two halves, and every month is paid after each. The columns say how many steps of
+// that kind a half has on average. Those that need paid care wait for the second.
+table Step            | first_half: F64 | second_half: F64 {
+  submit              | 25.0            | 13.3
+  confirm             | 2.8             | 1.5
+  dispute             | 2.8             | 1.5
+  withdraw            | 2.8             | 1.5
+  correct             | 16.7            | 10.0
+  pay                 | 12.5            | 6.7
+  raise_award         | 4.2             | 2.2
+  change_contribution | 5.0             | 0.0
+  trim_award          | 0.0             | 8.0
+  reverse_lines       | 0.0             | 7.6
+  start_over          | 0.0             | 1.9
+  repay               | 0.0             | 3.8
+}
+
+// `averages` is one of Step's columns.
+fn Model.play_half(edit self, averages: [F64], edit rng: Rng) {
+  count = averages.sum().round().to_int() else panic("the averages are small")
+  for _ in 0..count {
+    @take_step(Step.all[rng.weighted(averages) else panic("a half has some steps")], edit rng)
+  }
+
+  for month in months { @pay(month) }
+}
+
+fn Model.take_step(edit self, step: Step, edit rng: Rng) {
+  match step {
+    :submit => @submit_some(edit rng)
+    :confirm => @confirm(@any_line(edit rng) else return)
+    :dispute => @dispute(@any_line(edit rng) else return)
+    :withdraw => @withdraw(@any_line(edit rng) else return)
+    :correct => @correct_some(edit rng)
+    :pay => @pay(any_month(edit rng))
+    :raise_award => @raise_award(rng.below(2), rng.below(2))
+    :change_contribution => @change_contribution(any_month(edit rng), rng.below(90))
+    :trim_award => @trim_award(edit rng)
+    :reverse_lines => @reverse_some(edit rng)
+    :start_over => @start_over(any_month(edit rng), edit rng)
+    :repay => @repay(rng.below(2), 1 + rng.below(3000))
+  }
+}
+
+fn any_month(edit rng: Rng) -> Text { months[rng.below(months.size)] }
+
+fn Model.any_line(self, edit rng: Rng) -> Int? {
+  if @entries.is_empty() { none } else { rng.below(@entries.size) }
+}
+
+// Mostly it's for the first child, and the parent then confirms the newest line.
+fn Model.submit_some(edit self, edit rng: Rng) {
+  from = 10 + rng.below(9)
+  to = from + 1 + rng.below(5)
+  @submit(Entry {
+    child: if rng.below(4) == 0 { 1 } else { 0 },
+    provider: rng.below(2),
+    day: rng.below(dates.size),
+    from,
+    to,
+    submitted: (from, to),
+    is_absent: rng.below(3) == 0,
+  })
+
+  if rng.below(5) > 0 { @confirm(@entries.size - 1) }
+}
+
+fn Model.raise_award(edit self, child: Int, award: Int) {
+  terms = @terms[child][award]
+  @amend_award(child, award, terms.hours + 2, terms.absences + 1)
+}
+
+// One figure or both are set to within one of what's been paid.
+fn Model.trim_award(edit self, edit rng: Rng) {
+  (child, award) = (if rng.below(4) == 0 { 1 } else { 0 }, rng.below(2))
+  terms = @terms[child][award]
+  (paid_hours, paid_absences) = @fullest(child, award)
+  hours = max(paid_hours - 1 + rng.below(3), 0)
+  absences = max(paid_absences - 1 + rng.below(3), 0)
+  match rng.below(3) {
+    0 => @amend_award(child, award, hours, terms.absences)
+    1 => @amend_award(child, award, terms.hours, absences)
+    else => @amend_award(child, award, hours, absences)
   }
 }
 
@@ -528,9 +576,9 @@ fn Model.correct_some(edit self, edit rng: Rng) {
   // The parent may then confirm it, by its id or with its old or new times.
   now = (@entries[picked[0]].from, @entries[picked[0]].to)
   match rng.below(6) {
-    0 => @set_status(picked[0], :confirmed)
-    1 => @set_status(picked[0], :confirmed, (first.from, first.to))
-    2 | 3 => @set_status(picked[0], :confirmed, now)
+    0 => @confirm(picked[0])
+    1 => @confirm(picked[0], (first.from, first.to))
+    2 | 3 => @confirm(picked[0], now)
     else => {}
   }
 }
@@ -540,29 +588,7 @@ test "the lines and payments of any history are those of a plain model" (seed: u
   with_rules(() => {
     var rng = random.new(seed)
     var model = set_up(edit rng)
-    for _ in 0..50 {
-      model.take_step(edit rng)
-      if rng.below(3) == 0 { model.correct_some(edit rng) }
-      if rng.below(10) == 0 {
-        model.change_contribution(months[rng.below(months.size)], rng.below(90))
-      }
-    }
-
-    for month in months { model.pay(month) }
-
-    // Now that there's something to reverse, reversals and checks come among the other steps.
-    for _ in 0..40 {
-      match rng.below(21) {
-        0..=3 => model.reverse_some(edit rng)
-        4 | 5 => model.repay(rng.below(2), 1 + rng.below(3000))
-        6 => model.start_over(months[rng.below(months.size)], edit rng)
-        else => model.take_step(edit rng)
-      }
-
-      if rng.below(4) == 0 { model.correct_some(edit rng) }
-      if rng.below(5) == 0 { model.trim_award(edit rng) }
-    }
-
-    for month in months { model.pay(month) }
+    model.play_half(Step.all.map(step => step.first_half), edit rng)
+    model.play_half(Step.all.map(step => step.second_half), edit rng)
   })
 }
