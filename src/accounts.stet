@@ -10,6 +10,7 @@ import server/row
 import server/verbs { Verbs }
 import ./access { Admin, Office, Role }
 import ./care { Name, ProviderKind }
+import ./routes { Added }
 
 pub fn add_routes(edit router: http.Router<Text>) {
   router.change("POST /accounts", add_account)
@@ -21,9 +22,6 @@ pub fn add_routes(edit router: http.Router<Text>) {
 }
 
 data NewAccount is Json, Row { name: Name, role: Role, provider_kind: ProviderKind? = none }
-
-// The reply to a request that adds a row.
-pub data Added is Json, Row { id: Int }
 
 fn add_account(admin: Admin, edit tx: Tx, new: NewAccount) -> Created<Added> {
   error.check(

@@ -13,8 +13,9 @@ import ./access { Office, StaffMember, Viewer }
 import ./care { LineIds, Month, ProviderKind, Usd }
 import ./ledger
 import ./line_rules
-import ./payments
+import ./office_rules
 import ./reversal { Change }
+import ./routes { MoneyFilter }
 
 pub fn add_routes(edit router: http.Router<Text>) {
   router.change("POST /reversals", add_reversal)
@@ -50,12 +51,10 @@ fn with_net(adjustments: sql.Rows<access.Adjustments>) -> sql.Rows<Adjustment> {
 fn list_adjustments(
   viewer: Viewer,
   month: Month,
-  filter: payments.Filter,
+  filter: MoneyFilter,
   paging: owned.Wanted<500>,
 ) -> Page<Adjustment> {
-  var rows = viewer.adjustments().where("month = {month.first_day()}")
-  if filter.family_id is some(id) { rows = rows.where("family_id = {id}") }
-  if filter.provider_id is some(id) { rows = rows.where("provider_id = {id}") }
+  rows = filter.apply(viewer.adjustments().where("month = {month.first_day()}"))
   db.page<Adjustment>(with_net(rows), "id", paging.page())
 }
 
@@ -111,7 +110,7 @@ fn find_paid_lines(office: Office, edit tx: Tx, ids: [Int]) -> PaidLines {
 }
 
 fn work_out(office: Office, edit tx: Tx, lines: PaidLines) -> List<Change> {
-  rules = ledger.rules_for(edit tx, lines.month)
+  rules = office_rules.require_for(edit tx, lines.month)
   kind = row.required(tx.one<ProviderKind>("""
     select provider_kind from {office.accounts()}
     where id = {lines.provider_id} and provider_kind is not null

@@ -9,8 +9,9 @@ import server/owned
 import server/row
 import server/verbs { Verbs }
 import ./access { Office, Viewer }
-import ./accounts { Added }
+import ./accounts
 import ./care { Day }
+import ./routes { Added }
 
 pub fn add_routes(edit router: http.Router<Text>) {
   router.change("POST /children/:id/awards", add_award)

@@ -6,9 +6,9 @@ import server/http { Created }
 import server/row
 import server/verbs { Verbs }
 import ./access { StaffMember, Viewer }
-import ./accounts { Added }
 import ./care { Usd }
 import ./debt { Balance }
+import ./routes { Added }
 
 pub fn add_routes(edit router: http.Router<Text>) {
   router.query("GET /providers/:id/balance", show_balance)

@@ -8,8 +8,9 @@ import server/owned
 import server/row
 import server/verbs { Verbs }
 import ./access { Office, Viewer }
-import ./accounts { Added }
+import ./accounts
 import ./care { Amount, Month, Name }
+import ./routes { Added }
 
 pub fn add_routes(edit router: http.Router<Text>) {
   router.change("POST /families", add_family)

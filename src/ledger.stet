@@ -13,7 +13,7 @@ import ./families
 import ./line_rules
 import ./office_rules
 import ./reversal { Earner }
-import ./rules { DayKind, Rules }
+import ./rules { DayKind }
 import ./settlement { Child, FamilyMonth, Payment, Provider }
 
 // Pays what's owed and hasn't been paid, and returns the new payments' ids.
@@ -32,14 +32,9 @@ pub fn check_has_ended(month: Month) {
   }
 }
 
-pub fn rules_for(edit tx: Tx, month: Month) -> Rules {
-  office_rules.rules_for(edit tx, month)
-    else fail error.conflict("the office has no rules for that month", code: "no_rules")
-}
-
 pub fn load(office: Office, edit tx: Tx, family_id: Int, month: Month) -> FamilyMonth {
   contribution = families.contribution_for(office, edit tx, family_id, month)
-  rules = rules_for(edit tx, month)
+  rules = office_rules.require_for(edit tx, month)
   deducted = earners(office, edit tx, family_id, month).sum(earner => earner.share)
 
   var children = List<Child>()

@@ -4,9 +4,8 @@
 // allotment.stet, settlement.stet, contribution.stet and rules.stet work out what's paid, and use
 // no database. ledger.stet loads their input and saves their answer, and adjustments.stet does the
 // same for reversal.stet. debt.stet says what a payment recovers. access.stet says who may reach
-// which rows, line_rules.stet has the rules about lines that routes share, requests.stet refuses
-// what a route would ignore, database.stet has the tables, and the modules in add_routes have the
-// routes.
+// which rows, routes.stet has what the routes share, and line_rules.stet has their rules about
+// lines. database.stet has the tables, and the modules in add_routes have the routes.
 
 import cores
 import keys
@@ -28,7 +27,7 @@ import ./families
 import ./lines
 import ./office_rules
 import ./payments
-import ./requests
+import ./routes
 import ./runs
 import ./sheets
 
@@ -81,7 +80,7 @@ fn main() {
         request => access.sign_in(request, admin_token),
         http.json_errors,
         add_routes,
-        order: requests.KnownNamesOnly {},
+        order: routes.KnownNamesOnly {},
       )
     }
   })

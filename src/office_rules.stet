@@ -36,10 +36,16 @@ fn set_rules(admin: Admin, edit tx: Tx, month: Month, new: Rules) {
 }
 
 fn show_rules(_: SignedIn<Text>, edit tx: Tx, month: Month) -> Rules {
-  error.found(rules_for(edit tx, month))
+  error.found(find_for(edit tx, month))
 }
 
-pub fn rules_for(edit tx: Tx, month: Month) -> Rules? {
+// For work that can't be done without the month's rules.
+pub fn require_for(edit tx: Tx, month: Month) -> Rules {
+  find_for(edit tx, month)
+    else fail error.conflict("the office has no rules for that month", code: "no_rules")
+}
+
+fn find_for(edit tx: Tx, month: Month) -> Rules? {
   found = try tx.one<AsText<Rules>>("""
     select rules from {access.rules()} where from_month <= {month.first_day()}
     order by from_month desc limit 1

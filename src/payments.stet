@@ -11,7 +11,7 @@ import ./access { Office, Viewer }
 import ./allotment { Held }
 import ./care { Month, Usd }
 import ./ledger
-import ./requests
+import ./routes { MoneyFilter }
 import ./rules { DayKind }
 import ./settlement
 
@@ -29,7 +29,7 @@ pub fn add_routes(edit router: http.Router<Text>) {
 data Paid is Json { payment_ids: List<Int> }
 
 fn pay_family(office: Office, edit tx: Tx, id: Int, month: Month, body: http.Body) -> Paid {
-  requests.check_no_fields(body)
+  routes.check_no_fields(body)
   Paid { payment_ids: ledger.pay(office, edit tx, id, month) }
 }
 
@@ -91,17 +91,13 @@ fn shown_to(viewer: Viewer, payments: sql.Rows<access.Payments>) -> sql.Rows<Pay
     """
 }
 
-pub data Filter is http.Query { family_id: Int? = none, provider_id: Int? = none }
-
 fn list_payments(
   viewer: Viewer,
   month: Month,
-  filter: Filter,
+  filter: MoneyFilter,
   paging: owned.Wanted<500>,
 ) -> Page<Payment> {
-  var rows = viewer.payments().where("month = {month.first_day()}")
-  if filter.family_id is some(id) { rows = rows.where("family_id = {id}") }
-  if filter.provider_id is some(id) { rows = rows.where("provider_id = {id}") }
+  rows = filter.apply(viewer.payments().where("month = {month.first_day()}"))
   db.page<Payment>(shown_to(viewer, rows), "id", paging.page())
 }
 

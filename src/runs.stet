@@ -10,10 +10,10 @@ import server/jobs_sql
 import server/row
 import server/verbs { Verbs }
 import ./access { Office }
-import ./accounts { Added }
 import ./care { Month }
 import ./ledger
-import ./requests
+import ./office_rules
+import ./routes { Added }
 
 pub fn add_routes(edit router: http.Router<Text>) {
   router.change("POST /months/:month/runs", start)
@@ -22,9 +22,9 @@ pub fn add_routes(edit router: http.Router<Text>) {
 }
 
 fn start(office: Office, edit tx: Tx, month: Month, body: http.Body) -> Accepted<Added> {
-  requests.check_no_fields(body)
+  routes.check_no_fields(body)
   ledger.check_has_ended(month)
-  _ = ledger.rules_for(edit tx, month)
+  _ = office_rules.require_for(edit tx, month)
   run = row.required(
     tx.execute_one<Added>(
       "insert into {office.runs()} (month) values ({month.first_day()}) returning id"

@@ -1,9 +1,24 @@
-// Refuses what a request asks for and its route would ignore. A caller who adds a filter that isn't
-// there would otherwise have the route act on everything.
+// What the routes share.
 import error
 import json { Json }
+import sql { Row }
 import url
 import server/http
+
+// The reply to a request that adds a row.
+pub data Added is Json, Row { id: Int }
+
+// For the lists of payments and of adjustments.
+pub data MoneyFilter is http.Query { family_id: Int? = none, provider_id: Int? = none }
+
+pub fn MoneyFilter.apply<T: sql.Named>(self, take rows: sql.Rows<T>) -> sql.Rows<T> {
+  if @family_id is some(id) { rows = rows.where("family_id = {id}") }
+  if @provider_id is some(id) { rows = rows.where("provider_id = {id}") }
+  rows
+}
+
+// ## Refusing what a route would ignore
+// A caller who adds a filter that isn't there would otherwise have the route act on everything.
 
 // main passes this to the server, so a route takes no query until it's listed in `query_names`.
 pub data KnownNamesOnly {}
