@@ -10,7 +10,7 @@ import server/row
 import server/verbs { Verbs }
 import ./access { Admin, Office, Role }
 import ./care { Name, ProviderKind }
-import ./routes { Added }
+import ./routes { Added, ListRoute }
 
 pub fn add_routes(edit router: http.Router<Text>) {
   router.change("POST /accounts", add_account)
@@ -20,6 +20,8 @@ pub fn add_routes(edit router: http.Router<Text>) {
   router.change("POST /accounts/:id/token", replace_token, key: :ignored)
   router.change("DELETE /accounts/:id/token", revoke_token)
 }
+
+pub const lists: List<ListRoute> = [ListRoute { path: "/accounts" }]
 
 data NewAccount is Json, Row { name: Name, role: Role, provider_kind: ProviderKind? = none }
 

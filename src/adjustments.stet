@@ -15,12 +15,14 @@ import ./ledger
 import ./line_rules
 import ./office_rules
 import ./reversal { Change }
-import ./routes { MoneyFilter }
+import ./routes { ListRoute, MoneyFilter }
 
 pub fn add_routes(edit router: http.Router<Text>) {
   router.change("POST /reversals", add_reversal)
   router.read("GET /months/:month/adjustments", list_adjustments)
 }
+
+pub const lists: List<ListRoute> = [routes.list_with<MoneyFilter>("/months/:month/adjustments")]
 
 // The amounts are signed changes. Only the lines' provider has `line_ids` and `reason`.
 data Adjustment is Json, Row {

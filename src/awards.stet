@@ -11,7 +11,7 @@ import server/verbs { Verbs }
 import ./access { Office, Viewer }
 import ./accounts
 import ./care { Day }
-import ./routes { Added }
+import ./routes { Added, ListRoute }
 
 pub fn add_routes(edit router: http.Router<Text>) {
   router.change("POST /children/:id/awards", add_award)
@@ -19,6 +19,8 @@ pub fn add_routes(edit router: http.Router<Text>) {
   router.change("PUT /awards/:id", amend_award)
   router.change("DELETE /awards/:id", remove_award)
 }
+
+pub const lists: List<ListRoute> = [ListRoute { path: "/children/:id/awards" }]
 
 type Hours = Decimal(2)
 

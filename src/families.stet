@@ -10,7 +10,7 @@ import server/verbs { Verbs }
 import ./access { Office, Viewer }
 import ./accounts
 import ./care { Amount, Month, Name }
-import ./routes { Added }
+import ./routes { Added, ListRoute }
 
 pub fn add_routes(edit router: http.Router<Text>) {
   router.change("POST /families", add_family)
@@ -20,6 +20,11 @@ pub fn add_routes(edit router: http.Router<Text>) {
   router.change("POST /families/:id/children", add_child)
   router.read("GET /children", list_children)
 }
+
+pub const lists: List<ListRoute> = [
+  ListRoute { path: "/families" },
+  ListRoute { path: "/children" },
+]
 
 type ParentIds = List<Int> where 1 <= it.size <= 10
 

@@ -13,6 +13,7 @@ import ./allotment { Hold }
 import ./calendar { ClockTime, Minute }
 import ./care { LineIds, LineKind, Month, Status }
 import ./line_rules
+import ./routes { ListRoute }
 
 pub fn add_routes(edit router: http.Router<Text>) {
   router.read("GET /months/:month/lines", list_lines)
@@ -26,6 +27,11 @@ pub fn add_routes(edit router: http.Router<Text>) {
   router.change("POST /disputes", dispute)
   router.change("DELETE /lines/:id", withdraw)
 }
+
+pub const lists: List<ListRoute> = [
+  routes.list_with<Filter>("/months/:month/lines"),
+  routes.list_with<Filter>("/months/:month/flagged-lines"),
+]
 
 data SeenLine is Json { id: Int, start: ClockTime, end: ClockTime }
 type SeenLines = List<SeenLine> where 1 <= it.size <= care.max_lines_at_once

@@ -46,6 +46,10 @@ fn add_routes(edit router: http.Router<Text>) {
   router.health("/healthz", () => true)
 }
 
+// Only these routes take a query.
+const lists: List<routes.ListRoute> =
+  accounts.lists + families.lists + awards.lists + lines.lists + payments.lists + adjustments.lists
+
 // HOSTS lists the names that the server answers to, and DATABASE_URL names the database.
 fn main() {
   system.private_file_modes()  // so that this machine's other users can't read what it saves
@@ -80,7 +84,7 @@ fn main() {
         request => access.sign_in(request, admin_token),
         http.json_errors,
         add_routes,
-        order: routes.KnownNamesOnly {},
+        order: routes.KnownNamesOnly { lists },
       )
     }
   })

@@ -11,7 +11,7 @@ import ./access { Office, Viewer }
 import ./allotment { Held }
 import ./care { Month, Usd }
 import ./ledger
-import ./routes { MoneyFilter }
+import ./routes { ListRoute, MoneyFilter }
 import ./rules { DayKind }
 import ./settlement
 
@@ -25,6 +25,8 @@ pub fn add_routes(edit router: http.Router<Text>) {
   router.read("GET /months/:month/payments", list_payments)
   router.query("GET /payments/:id", show_payment)
 }
+
+pub const lists: List<ListRoute> = [routes.list_with<MoneyFilter>("/months/:month/payments")]
 
 data Paid is Json { payment_ids: List<Int> }
 

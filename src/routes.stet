@@ -1,5 +1,6 @@
 // What the routes share.
 import error
+import format
 import json { Json }
 import sql { Row }
 import url
@@ -20,14 +21,23 @@ pub fn MoneyFilter.apply<T: sql.Named>(self, take rows: sql.Rows<T>) -> sql.Rows
 // ## Refusing what a route would ignore
 // A caller who adds a filter that isn't there would otherwise have the route act on everything.
 
-// main passes this to the server, so a route takes no query until it's listed in `query_names`.
-pub data KnownNamesOnly {}
+// A GET route that takes `after` and `limit` in its query, and perhaps some filters. A module has
+// its `lists` next to its routes, and main passes them all to KnownNamesOnly.
+pub data ListRoute { path: Text, filters: List<Text> = [] }
+
+// F is the type of the handler's filter.
+pub fn list_with<F: http.Query>(path: Str) -> ListRoute {
+  ListRoute { path, filters: format.names_of<F, http.InQuery>().map(name => Text(name)) }
+}
+
+// Any other route takes no query.
+pub data KnownNamesOnly { lists: List<ListRoute> }
 
 pub KnownNamesOnly is http.Order<Text> {
   fn answer(self, edit arrived: http.Arrived<Text>, steps: http.OrderSteps<Text>) -> http.Response {
     arrived.require_path()
     route = arrived.require_route()
-    known = query_names(arrived.pattern(route), route.writes)
+    known = @query_names(arrived.pattern(route), route.writes)
     if first_unknown(arrived.request(), known) is some(name) {
       arrived.require_caller()
       fail error.with_field(error.bad_request("isn't a name that this route's query takes"), name)
@@ -37,17 +47,10 @@ pub KnownNamesOnly is http.Order<Text> {
   }
 }
 
-// These are the fields of each handler's `http.Query` parameters.
-fn query_names(pattern: Str, writes: Bool) -> List<Text> {
+fn KnownNamesOnly.query_names(self, pattern: Str, writes: Bool) -> List<Text> {
   if writes { return [] }
-  paging: List<Text> = ["after", "limit"]
-  match pattern {
-    "/accounts" | "/families" | "/children" | "/children/:id/awards" => paging
-    "/months/:month/lines" | "/months/:month/flagged-lines" => paging + ["child_id", "provider_id"]
-    "/months/:month/payments" | "/months/:month/adjustments" =>
-      paging + ["family_id", "provider_id"]
-    else => []
-  }
+  list = @lists.first_where(list => list.path == pattern) else return []
+  ["after", "limit"] + list.filters
 }
 
 fn first_unknown(request: http.Request, known: [Text]) -> Text? {
