@@ -62,23 +62,6 @@ pub Parent is verbs.Caller<Text> {
   }
 }
 
-// Staff, or a provider, who may reach only their own lines.
-pub check Corrector { pub id: Int, is_staff: Bool }
-
-pub Corrector is verbs.Caller<Text> {
-  checks = ["not a parent"]
-
-  fn admit(take by: http.SignedIn<Text>, _given: (), edit _tx: verbs.NoDatabase) -> Corrector {
-    is_staff = match Role.all[by.role] {
-      :parent => fail error.forbidden("a parent can dispute a line, but not correct it")
-      :provider => false
-      :caseworker | :admin => true
-    }
-
-    Corrector { id: account_id(by.id), is_staff }
-  }
-}
-
 // Anyone who is signed in. Their role decides which rows they see.
 pub check Viewer { pub id: Int, role: Role }
 
@@ -86,8 +69,37 @@ pub Viewer is verbs.Caller<Text> {
   checks = []
 
   fn admit(take by: http.SignedIn<Text>, _given: (), edit _tx: verbs.NoDatabase) -> Viewer {
-    Viewer { id: account_id(by.id), role: Role.all[by.role] }
+    viewer_of(by)
   }
+}
+
+// Someone who may correct or withdraw lines. That's staff, or a provider for their own.
+pub check LineEditor { pub id: Int, is_staff: Bool }
+
+// `action` is what a parent is told that they can't do.
+pub fn Viewer.as_line_editor(self, action: Literal) -> LineEditor {
+  is_staff = match @role {
+    :parent => fail error.forbidden("a parent can dispute a line, but not {action} it")
+    :provider => false
+    :caseworker | :admin => true
+  }
+
+  LineEditor { id: @id, is_staff }
+}
+
+// The same callers, for corrections, which refuse a parent before they read the request.
+pub check Corrector { pub editor: LineEditor }
+
+pub Corrector is verbs.Caller<Text> {
+  checks = ["not a parent"]
+
+  fn admit(take by: http.SignedIn<Text>, _given: (), edit _tx: verbs.NoDatabase) -> Corrector {
+    Corrector { editor: viewer_of(by).as_line_editor("correct") }
+  }
+}
+
+fn viewer_of(caller: http.SignedIn<Text>) -> Viewer {
+  Viewer { id: account_id(caller.id), role: Role.all[caller.role] }
 }
 
 fn account_id(id: Str) -> Int {
@@ -168,12 +180,15 @@ pub fn Office.families(self) -> Writable<Families, Everyone> { Families.rows() }
 pub fn Office.guardians(self) -> Writable<Guardians, Everyone> { Guardians.rows() }
 pub fn Office.children(self) -> Writable<Children, Everyone> { Children.rows() }
 
+// For any table that has a family_id.
+fn in_family_of<T: sql.Named>(parent_id: Int) -> sql.Where<T> {
+  """
+    family_id in (select guardian.family_id from {Guardians.rows()} where guardian.parent_id = {parent_id})
+    """
+}
+
 fn children_of_parent(id: Int) -> Rows<Children> {
-  Children.rows()
-    .where(
-      "family_id in (select guardian.family_id from {Guardians.rows()} where guardian.parent_id = {id})"
-    )
-    .read_only()
+  Children.rows().where(in_family_of(id)).read_only()
 }
 
 pub fn Viewer.children(self) -> Rows<Children> {
@@ -257,7 +272,7 @@ pub fn Office.lines(self) -> Writable<Lines, Everyone> { Lines.rows() }
 pub fn Provider.lines(self) -> Writable<Lines, Everyone> { lines_of_provider(@id) }
 pub fn Parent.lines(self) -> Writable<Lines, Everyone> { lines_of_parent(@id) }
 
-pub fn Corrector.lines(self) -> Writable<Lines, Everyone> {
+pub fn LineEditor.lines(self) -> Writable<Lines, Everyone> {
   if @is_staff { Lines.rows() } else { lines_of_provider(@id) }
 }
 
@@ -266,14 +281,6 @@ pub fn Viewer.lines(self) -> Rows<Lines> {
     :parent => lines_of_parent(@id).read_only()
     :provider => lines_of_provider(@id).read_only()
     :caseworker | :admin => Lines.rows().read_only()
-  }
-}
-
-pub fn Viewer.lines_to_withdraw(self) -> Writable<Lines, Everyone> {
-  match @role {
-    :parent => fail error.forbidden("a parent can dispute a line, but not withdraw it")
-    :provider => lines_of_provider(@id)
-    :caseworker | :admin => Lines.rows()
   }
 }
 
@@ -307,14 +314,10 @@ pub fn Office.paid_days(self) -> Writable<PaidDays, Everyone> { PaidDays.rows() 
 pub fn Office.spans(self) -> Writable<Spans, Everyone> { Spans.rows() }
 pub fn payments_for_admin(_: Admin) -> Rows<Payments> { Payments.rows().read_only() }
 
-fn guardianships_of(parent_id: Int) -> Rows<Guardians> {
-  Guardians.rows().where("parent_id = {parent_id}").read_only()
-}
-
 pub fn Viewer.payments(self) -> Rows<Payments> {
   all = Payments.rows().read_only()
   match @role {
-    :parent => all.where("family_id in (select guardian.family_id from {guardianships_of(@id)})")
+    :parent => all.where(in_family_of(@id))
     :provider => all.where("provider_id = {@id}")
     :caseworker | :admin => all
   }
@@ -345,7 +348,7 @@ pub fn Office.reversed_spans(self) -> Writable<ReversedSpans, Everyone> { Revers
 pub fn Viewer.adjustments(self) -> Rows<Adjustments> {
   all = Adjustments.rows().read_only()
   match @role {
-    :parent => all.where("family_id in (select guardian.family_id from {guardianships_of(@id)})")
+    :parent => all.where(in_family_of(@id))
     :provider => all.where("provider_id = {@id}")
     :caseworker | :admin => all
   }

@@ -5,7 +5,7 @@ import sql { Row }
 import server/db { Tx }
 import server/http
 import server/verbs { Verbs }
-import ./access { Corrector }
+import ./access { Corrector, LineEditor }
 import ./calendar { ClockTime }
 import ./care { LineIds }
 import ./line_rules { Stored, Times }
@@ -29,7 +29,8 @@ fn Correction.adds_minutes_to(self, line: Stored) -> Bool {
 
 // Transactions are serializable, so a payment at the same moment comes wholly before or after this.
 fn correct(corrector: Corrector, edit tx: Tx, correction: Correction) {
-  own = line_rules.with_is_paid(corrector.lines().read_only())
+  editor = corrector.editor
+  own = line_rules.with_is_paid(editor.lines().read_only())
   lines = line_rules.find(edit tx, correction.line_ids, own).sorted_by(line => line.id)
   check_can_be_corrected(correction, lines)
 
@@ -37,13 +38,13 @@ fn correct(corrector: Corrector, edit tx: Tx, correction: Correction) {
   // This has to come before the times change, since the database lets no confirmed line gain one.
   grown = lines.filter(line => line.status == :confirmed and correction.adds_minutes_to(line))
   if not grown.is_empty() {
-    ask_parent_again(corrector, edit tx, grown.map(line => line.id))
+    ask_parent_again(editor, edit tx, grown.map(line => line.id))
   }
 
-  save_times(corrector, edit tx, correction)
+  save_times(editor, edit tx, correction)
 
   // This needs all of the new times in place. Failing undoes them.
-  check_no_duplicates(corrector, edit tx, correction, lines)
+  check_no_duplicates(editor, edit tx, correction, lines)
 }
 
 // Each reason is tried on every line before the next is.
@@ -68,15 +69,15 @@ fn check_can_be_corrected(correction: Correction, lines: [Stored]) {
   }
 }
 
-fn ask_parent_again(corrector: Corrector, edit tx: Tx, ids: [Int]) {
+fn ask_parent_again(editor: LineEditor, edit tx: Tx, ids: [Int]) {
   tx.execute("""
-    update {corrector.lines()}
-    set status = 'unconfirmed', status_by = {corrector.id}, status_at = now()
+    update {editor.lines()}
+    set status = 'unconfirmed', status_by = {editor.id}, status_at = now()
     where id = any({ids})
     """)
 }
 
-fn save_times(corrector: Corrector, edit tx: Tx, correction: Correction) {
+fn save_times(editor: LineEditor, edit tx: Tx, correction: Correction) {
   var changes: sql.Assign<access.Lines, sql.Everyone> = """
     submitted_start_minute = coalesce(submitted_start_minute, start_minute),
     submitted_end_minute = coalesce(submitted_end_minute, end_minute)
@@ -84,13 +85,13 @@ fn save_times(corrector: Corrector, edit tx: Tx, correction: Correction) {
 
   if correction.start is some(start) { changes.add("start_minute = {start.minute}") }
   if correction.end is some(end) { changes.add("end_minute = {end.minute}") }
-  tx.execute("update {corrector.lines()} set {changes} where id = any({correction.line_ids})")
+  tx.execute("update {editor.lines()} set {changes} where id = any({correction.line_ids})")
 }
 
 data Neighbor is Row { of_id: Int, times: Times }
 
-fn check_no_duplicates(corrector: Corrector, edit tx: Tx, correction: Correction, lines: [Stored]) {
-  own = corrector.lines().read_only()
+fn check_no_duplicates(editor: LineEditor, edit tx: Tx, correction: Correction, lines: [Stored]) {
+  own = editor.lines().read_only()
   found = tx.all<Neighbor>("""
     select one.id as of_id, other.start_minute, other.end_minute from {own} one
     join {line_rules.without_void(own)} other

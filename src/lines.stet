@@ -106,7 +106,7 @@ fn set_status(parent: Parent, edit tx: Tx, lines: [Standing], status: Status) {
 // The line is kept, for the record. The database refuses a paid one with 409, by
 // paid_line_is_final_v2.
 fn withdraw(viewer: Viewer, edit tx: Tx, id: Int) {
-  lines = viewer.lines_to_withdraw()
+  lines = viewer.as_line_editor("withdraw").lines()
   status = error.found(tx.one<Status>("select status from {lines} where id = {id}"))
   if status.is_void() { return }
   tx.must_change("""

@@ -148,6 +148,17 @@ test "a withdrawn line can't be confirmed, and makes room for its correction" {
   })
 }
 
+test "a parent is told that they can neither withdraw a line nor correct it" {
+  with_server(() => {
+    lee = add_shared_child("lee")
+    expect lee.parent.client.delete("/lines/1").text_at("error")
+      == "a parent can dispute a line, but not withdraw it"
+    expect lee.parent.correct([1], end: "12:00").text_at("error")
+      == "a parent can dispute a line, but not correct it"
+    expect lee.parent.client.delete("/lines/first").status() == 404
+  })
+}
+
 test "a month's lines are listed by date, a page at a time" {
   with_server(() => {
     lee = add_shared_child("lee")
