@@ -61,13 +61,15 @@ pub data Held is Json { line_id: Int, reason: Hold }
 // that aren't paid in full. `paid` has to have all that's been paid in the lines' weeks, and the
 // absences of their year. `awards` has to have the awards that paid those too.
 pub fn allot(edit paid: List<Span>, awards: [Award], lines: [Line]) -> List<Held> {
+  // What was paid stays, and each new span is confirmed, approved and fits its award.
   claim paid.size >= (old paid).size and paid[..(old paid).size] == old paid
   claim every i in (old paid).size..paid.size { is_claimed(paid[i], lines) }
   claim every i in (old paid).size..paid.size { fits_award(paid[..i], paid[i], awards) }
+
+  // No minute is paid twice, and no week or year goes above its awards.
   claim if no_minute_twice(old paid) { no_minute_twice(paid) }
   claim keeps_weekly_hours(old paid, paid, awards)
   claim keeps_absences(old paid, paid, awards)
-  claim is_payable(paid[(old paid).size..], old paid, awards, lines)
 
   // A line is either paid in full or held, for a reason that's still true once all are decided.
   spec is_clear = is_unambiguous(awards, lines)

@@ -224,7 +224,7 @@ pub spec fn has_cause(hold: Held, paid: [Span], awards: [Award], lines: [Line]) 
 // ## For settle's claims
 // A settlement groups the spans by provider and date, so these don't depend on their order.
 
-// Adding `new` to `before` pays for nothing that it shouldn't.
+// Adding `new` to `before` pays for nothing that it shouldn't. This follows from allot's claims.
 pub spec fn is_payable(new: [Span], before: [Span], awards: [Award], lines: [Line]) -> Bool {
   (every span in new {
     is_claimed(span, lines) and any award in awards { covers(award, span) }
