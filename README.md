@@ -1,52 +1,32 @@
 # Childcare attendance claims
 
-A subsidy office's HTTP service, on Postgres. It matches providers' attendance sheets to approved
-care, and shares one child's hours and paid absences among several providers.
+This is an HTTP service that works out what a subsidy office owes to childcare providers. A child may
+spend mornings at a center and afternoons with a home provider, so the service shares one award of
+hours and paid absences among all of the child's providers. It keeps its records in Postgres.
 
-Caseworkers enter awards, providers submit attendance, and parents confirm it. Paying a month pays
-what's confirmed and within the award, and deducts the family's contribution. A month can be paid
-again when lines come in late, and then only what's new is paid. Staff can reverse lines that were
-wrongly paid, and the overpayment is recovered from the provider's later payments, or repaid by check.
-The service records payments, and doesn't move money: the office sends each one's `payable`.
-NOTES.md has the rules in detail.
+Caseworkers enter awards, providers submit attendance as lines on a sheet, and parents confirm those
+lines. Paying a month pays the care that's confirmed and within the award, and deducts the family's
+contribution. A month can be paid again when lines come in late, and then only what's new is paid.
+The service records payments but doesn't move money, so the office sends each payment's `payable`.
 
-A parent confirms `lines`, 1 to 1,000 entries such as `{"id": 1, "start": "08:00", "end": "09:00"}`
-with the times that they saw. If any differs from its line, none is confirmed (409 `times_changed`).
-**`line_ids` confirms only lines that have never been corrected.** It gets the same 409 for any other,
-even one that was corrected back and is listed as it was submitted. `lines` works for both.
+## Paying a month
 
-Until any of a line is paid, staff or its provider can correct its times, and the times first
-submitted are kept. The parent is asked again whenever a confirmed line gains a minute, even one that
-an earlier correction took away. It's then `unconfirmed`, and on the list of flagged lines.
-
-**A child who is entered twice is paid twice.** The service takes each record for a different child,
-with its own award, so check `GET /children` before you add one.
-
-**A repayment is final.** One that's too large, or entered for the wrong provider, forgives that much
-of a debt and can't be undone, so check the provider and the amount before you record it.
-
-## Running it
-
-Build it with `stet build`, and run `tmp/main` with these settings. It creates its own tables, on
-Postgres 14 or later. Any number of copies can share one database. To upgrade from a build that has
-no corrections, stop all of its copies first. It won't start on that database again. An upgrade leaves
-every confirmed line confirmed, even one that an earlier build let a provider stretch unseen.
-
-| Setting | |
-|-|-|
-| `DATABASE_URL` | The database. To try it without one, run `kit/bin/with-database tmp/main` |
-| `ADMIN_TOKEN` | The first admin's token, of 16 bytes or more |
-| `TIME_ZONE` | The office's, such as `America/Chicago`. The default is UTC |
-| `HOST`, `PORT` | Where it listens. The default is 127.0.0.1:8080 |
-| `HOSTS` | The names that it answers to, once it's deployed |
-
-On a new database, this pays for a morning at a center and an afternoon with a home provider:
+This example pays for one child's day with two providers. It needs Stet, curl 7.82 or later, and
+Postgres 14 or later. Run it in sh or bash, from the top of the project.
 
 ```sh
+# Build the server, and start it on a new, temporary database.
+stet build
+export ADMIN_TOKEN=a-token-for-this-example
+DATA=$(mktemp -d) kit/bin/with-database tmp/main &
+server=$!
+curl -fs --retry 30 --retry-delay 1 --retry-all-errors -o /dev/null 127.0.0.1:8080/healthz
+
 call() { curl -sS -X "$2" "127.0.0.1:8080$3" -H "Authorization: Bearer $1" ${4:+--json "$4"}; echo; }
 admin() { call "$ADMIN_TOKEN" "$@"; }
 token() { admin POST "/accounts/$1/token" | cut -d'"' -f4; }
 
+# The office enters its rates, the people and the award. Ann, Acorn and Hana get the ids 2, 3 and 4.
 admin PUT /rules/2026-01 '{"full_day_minutes": 300, "division": "proportional",
   "center": {"part_day": 30, "full_day": 50}, "home": {"part_day": 20, "full_day": 35}}'
 admin POST /accounts '{"name": "Ann Lee", "role": "parent"}'
@@ -57,24 +37,64 @@ admin POST /families/1/children '{"name": "Mia"}'
 admin POST /children/1/awards '{"first_day": "2026-01-01", "last_day": "2026-12-31",
   "weekly_hours": 40, "paid_absences": 10, "provider_ids": [3, 4]}'
 
+# Each provider submits a line. The parent reads them, and confirms the times that she saw.
 call "$(token 3)" POST /children/1/sheets '{"lines": [{"date": "2026-11-02", "start": "08:00", "end": "12:00"}]}'
 call "$(token 4)" POST /children/1/sheets '{"lines": [{"date": "2026-11-02", "start": "12:00", "end": "17:00"}]}'
-admin GET /months/2026-11/flagged-lines   # Both are unconfirmed.
-call "$(token 2)" POST /confirmations '{"line_ids": [1, 2]}'
+call "$(token 2)" GET /months/2026-11/flagged-lines
+call "$(token 2)" POST /confirmations '{"lines": [
+  {"id": 1, "start": "08:00", "end": "12:00"}, {"id": 2, "start": "12:00", "end": "17:00"}]}'
 
+# The office pays the month, and lists its payments.
 admin POST /families/1/months/2026-11/payments
-admin GET /months/2026-11/payments        # Hana gets 35 less 7, and Acorn 30 less 6.
+admin GET /months/2026-11/payments
+kill $server
 ```
+
+Hana earns 35 for a full day, and Acorn earns 30 for a part day. They collect the family's 13 between
+them, as 7 and 6, so the office pays Hana 28 and Acorn 24.
+
+## Mistakes, and putting them right
+
+Until any of a line is paid, staff or its provider can correct its times. A confirmed line that gains a
+minute goes back to `unconfirmed`. Once a line is paid, staff can reverse it. The overpayment is then
+recovered from the provider's later payments, or repaid by check. NOTES.md has the detailed rules.
+
+**A child who is entered twice is paid twice.** The service takes each record for a different child,
+with its own award, so check `GET /children` before you add one.
+
+**A repayment is final.** One that's too large, or entered for the wrong provider, forgives that much
+of a debt and can't be undone, so check the provider and the amount before you record it.
+
+**`line_ids` confirms only lines that have never been corrected.** It gets 409 `times_changed` for any
+other, even one that was corrected back and is listed as it was submitted. So have clients confirm by
+`lines`, as the example does. That gets the same 409 only if the times sent aren't the line's.
+
+## Running it for an office
+
+Run the built server with these settings. It creates its own tables, and any number of copies can
+share one database.
+
+| Setting | What it is |
+|-|-|
+| `DATABASE_URL` | The address of the Postgres database |
+| `ADMIN_TOKEN` | The first admin's token, of 16 bytes or more. Only changing this setting revokes it |
+| `TIME_ZONE` | The office's time zone, such as `America/Chicago`. The default is UTC |
+| `HOST`, `PORT` | Where it listens. The default is 127.0.0.1:8080 |
+| `HOSTS` | The names that it answers to, once it's deployed |
+
+To upgrade from a build that has no corrections, stop all of its copies first. That build won't start
+on the database again. An upgrade leaves every confirmed line confirmed, even one that an earlier build
+let a provider stretch without the parent seeing, so check any corrected lines before you pay them.
 
 ## Routes
 
 Staff are caseworkers and admins. Where anyone may call, a parent sees only their family's records,
-and a provider only their own. A list has `items`, and perhaps a `next` to send as `?after=`. A
-write that repeats an `Idempotency-Key` header gets the first reply, unless it makes a token.
+and a provider only their own. A write that repeats an `Idempotency-Key` header gets the first reply,
+unless it makes a token.
 
-A list takes `after`, `limit` and the filters below, and other routes take no query. Any other name
-gets 400, with that name as the `field`, and nothing is done. A run and a family's payment need no
-body, and get 400 for any but `{}`.
+A list has `items`, and perhaps a `next` to send as `?after=`. It takes `after`, `limit` and the
+filters below, and other routes take no query. Any other name gets 400, with that name as the `field`,
+and nothing is done. A run and a family's payment need no body, and get 400 for any but `{}`.
 
 | Route | Who | What it does |
 |-|-|-|
@@ -106,94 +126,43 @@ body, and get 400 for any but `{}`.
 | `POST /providers/:id/repayments` | Staff | Records a check for an `amount` that's owed |
 | `GET /healthz` | No token needed | Says that the server is up |
 
-## What's proved, and what isn't
+## What's proved, and what's only tested
 
-These are **proved** of the calculation that pays a family's month (`settle`), whatever awards, lines,
-rules and earlier payments it's given:
-- No minute of a child's care is paid twice, to one provider or to two.
-- Each minute that's paid is on a line whose status is `confirmed`. It's paid to that line's provider,
-  whom an award approves on that date.
-- A child's paid hours in a week, and dates of paid absence in a calendar year, stay within the award,
-  counting all providers together. So an award from July to June can pay its absences twice.
-- If a week or a year has several awards, that limit is the largest of them. A line also has to fit its
-  own award when it's paid, counting the care that's already been paid up to its date. That part is
-  proved only of the step that picks the minutes (`allot`).
-- Every line that isn't withdrawn or reversed is paid in full, or the rest is held for a reason that's true.
-- Each time a month is paid, a provider gets at most one payment. It's the sum of its days, and has one
-  day for each child and date.
-- A child's date with a provider is a full day exactly when its paid minutes reach the office's
-  `full_day_minutes`. It earns the office's rate for that kind of day and provider, less the rate for
-  any of its minutes that were paid before.
-- What's left of the month's contribution is deducted to the cent, as far as the earnings go. No
-  provider's share is negative or more than they earned.
-- A `proportional` share is less than a cent from the exact one. Under `largest_first`, a provider
-  bears nothing until all who earned more, or as much with an older account, have given up all of
-  their earnings. Both compare only the providers who are being paid together, and not the month's
-  earlier payments.
+The proofs are about the calculations, and not the code that loads their records and saves their
+answers. So they take on trust what has been paid, deducted and recovered before. They also don't rule
+out a panic, though a calculation that panics pays nothing.
 
-These are **proved** of the calculations for a reversal (`price_dates` and `adjust`), given the minutes
-that stay paid, and each provider's earnings and share of the contribution:
-- The lines' provider is left with the office's rates for those minutes, and keeps their share as far
-  as those earnings cover it.
-- Each other adjustment only raises a share, by no more than that provider's earnings less their share.
-- The shares add up to what they did before, as far as the earnings now go.
-- No `net` rises, and together they fall by no more than the reversal took off the earnings.
-- The share that moves is divided as the month's `division` says, weighing each of the other providers
-  once, by their earnings less their share. That's proved only of the step that divides it (`spread`).
+These are **proved** of the calculation that pays a family's month (`settle`):
+- It pays no minute of a child's care twice, whether to one provider or to two.
+- It pays only minutes of confirmed lines, each to that line's provider, whom an award has to approve
+  on that date.
+- It never takes a child's hours in a week, or dates of absence in a calendar year, above the award,
+  counting all providers together. If the week or year has several awards, the limit is the largest.
+- It pays in full each line that isn't withdrawn or reversed, or holds the rest for a true reason.
+- It makes at most one payment for each provider, which is the sum of its days. Each day earns the
+  office's rate for a part or full day, less the rate for any of its minutes that were paid before.
+- It deducts what's left of the contribution to the cent, as far as the earnings go. That's divided by
+  the office's rule among the providers being paid, and no share is negative or above their earnings.
 
-Given a provider's balance, it's **proved** that a payment recovers no more than its `net` or than
-is owed, and leaves nothing payable while a debt remains (`recovery_from`).
+These are **proved** of the calculations for reversals and debts (`price_dates`, `adjust` and
+`recovery_from`):
+- A reversal leaves its provider with the office's rates for the minutes that stay paid.
+- It leaves the shares of the contribution adding up to what they did, as far as the earnings now go.
+- It raises nobody's `net`, and takes back no more than it took off the earnings.
+- A payment recovers no more than its `net` or than is owed, and pays nothing out while a debt remains.
 
-**The proofs stop there.** They don't cover:
-- Loading the right records, and saving the result. The calculations trust what they're told about
-  which care is paid and not reversed, how much of the contribution has been deducted, and what's owed.
-  So that the contribution is deducted just once a month also rests on the database's check, below.
-- That the parent saw a confirmed line's times, which is only tested.
-- That earlier payments still fit an award that has been lowered. The database checks that.
-- Who gets the last hours or absences when there aren't enough, or that neither of two overlapping
-  lines is paid.
-- That a calculation finishes without a panic. One that panics pays nothing.
+The **database checks** the main rules as records are saved, whichever program saves them. It refuses
+a minute that's paid twice, care that's unconfirmed, unapproved or over the award, a wrong price or
+recovery, and a second contribution in a month. It also refuses to lower an award below what's been
+paid, or to change a payment. It doesn't stop plain SQL from changing a paid month's rates or
+contribution, or the record of which times were confirmed. src/database.stet lists its rules.
 
-**Checked at run time,** before each calculation: no provider, child or child's line is loaded twice,
-no approved provider is missing, and a child's awards don't overlap. No share is negative or above
-its provider's earnings, no balance is below 0, and a reversal doesn't raise what was earned.
+Everything else is **only tested**:
+- Random histories of requests are compared with a plain model. They check the loading and saving, that
+  the earliest care is paid first, that two overlapping lines are both held, and the flagged lines.
+  They also check confirmations, corrections, lowered awards and what a reversal frees.
+- Random mixes of reading, correcting and confirming check that the parent saw each paid minute.
+- Every route is tried as each role and as another family, to check who may see and change what.
+- Other tests send requests at the same moment, and try a sample of crashes and faults.
 
-**Checked by the database** as each record is saved, whichever program saves it, counting only care
-that isn't reversed:
-- No minute is paid twice, and only confirmed and approved time is paid.
-- A line gains no minute while it's confirmed, and the times first submitted are never lost.
-- No week or year is above the largest award that paid in it, even when an award is lowered.
-- A day's minutes are those paid on its provider's lines, and its kind and amount follow the rules in
-  force. It's in a payment for its own family and month, and a payment is the sum of its days.
-- The contribution is borne once a month, counting payments and adjustments.
-- An adjustment leaves its provider with the listed price of their care, and a share within that.
-- A payment recovers the lesser of its `net` and what's owed, and a repayment is at most what's owed.
-
-After that, a payment, its days, an adjustment and a repayment can't be changed. Paid minutes can be
-freed only for a line that an adjustment lists. Until then the line stays confirmed and keeps its
-times, and once it's reversed it can't change. The database doesn't stop plain SQL from changing the
-rules and contribution that a line was paid under, or the record of which times were confirmed.
-
-**Only tested:**
-- Loading and saving, that the earliest care is paid first, that overlapping lines are both held, and
-  the list of flagged lines. Random histories of requests are compared with a plain model.
-- That a reversal frees its minutes, hours and absence, and that a provider's `payable` total, less
-  repayments and what they owe, is what their unreversed care earned less their shares. The same
-  histories check those.
-- A correction's refusals and their order, which lines go back to `unconfirmed`, and how the
-  submitted times are listed. The same histories check those, apart from `not_ended`, which has
-  examples. Nothing about corrections is proved.
-- That a paid minute is one that the parent saw and confirmed, and that its line has had ever since,
-  in random mixes of reading, correcting and confirming.
-- That care which would all be paid on time is all paid, in whatever order it comes.
-- Who may see and change what, including that a provider corrects only their own lines. Every route
-  is tried as other families, as each role, and as a parent who has left. Replies to another family,
-  and to the child's other provider, are compared between two worlds whose private records or debts
-  differ. NOTES.md says what can still be inferred.
-- That no request changes a paid month's rules, or the contribution of a month that has paid care
-  which isn't reversed, and that a month with no rules can always be given some.
-- Which confirmations are refused, and how far an award can be lowered, by the plain model.
-- That no route ignores a name in its query, and that a run or a payment takes no body but `{}`.
-- That no request panics or breaks a database rule, by a search with 128 seeds.
-- Simultaneous requests, and a sample of the crashes and faults that can happen during a run, a
-  reversal or a correction.
+`stet prove` checks the proofs, and `stet test --scripts` runs the tests.
